@@ -1,0 +1,110 @@
+// A bag seen from the side, and the ways to put things in it and take them out.
+import ./items { Item }
+import ./pieces { Piece }
+import ./shapes { Cell }
+
+// The size of a bag's inside, in cells.
+pub data Room { width: Int, height: Int }
+
+pub type Bag { pub readonly room: Room, pub readonly pieces: List<Piece> }
+  // Nothing pokes out of the bag.
+  claim are_inside(@room, @pieces)
+  // No two things share a cell.
+  claim are_apart(@pieces)
+  // Nothing hangs in the air.
+  claim every index in 0..@pieces.size { not can_fall(@room, @pieces, index) }
+
+spec fn are_inside(room: Room, pieces: [Piece]) -> Bool {
+  every index in 0..pieces.size { room.encloses(pieces[index]) }
+}
+
+spec fn are_apart(pieces: [Piece]) -> Bool {
+  every i in 0..pieces.size {
+    every j in 0..pieces.size { i == j or not pieces[i].overlaps(pieces[j]) }
+  }
+}
+
+pub fn Room.size(self) -> Int { @width * @height }
+
+pub fn Room.has(self, cell: Cell) -> Bool { 0 <= cell.x < @width and 0 <= cell.y < @height }
+
+pub fn Room.encloses(self, piece: Piece) -> Bool {
+  claim result == (every cell in piece.cells() { 0 <= cell.x < @width and 0 <= cell.y < @height })
+
+  piece.cells().all(cell => @has(cell))
+}
+
+pub fn Bag.new(room: Room) -> Bag { Bag { room, pieces: [] } }
+
+// Everything in the bag, including what's inside something else.
+pub fn Bag.items(self) -> List<Item> { @pieces.flat_map(piece => piece.items()) }
+
+pub fn Bag.has(self, item: Item) -> Bool { @items().has(item) }
+
+pub fn Bag.piece_of(self, item: Item) -> Piece? { @pieces.first_where(it => it.item() == item) }
+
+pub fn Bag.holder_of(self, item: Item) -> Piece? { @pieces.first_where(it => it.inside == item) }
+
+pub fn Bag.piece_at(self, cell: Cell) -> Piece? { @pieces.first_where(it => it.covers(cell)) }
+
+// Puts the piece in and lets everything fall, or returns none if it doesn't fit there. If its item
+// or its contents are in the bag already, they're moved.
+pub fn Bag.placing(self, piece: Piece) -> Bag? {
+  var pieces = lifting(@pieces, piece.item())
+  if piece.inside is some(inside) { pieces = lifting(pieces, inside) }
+  if not piece.fits_contents() or not @room.encloses(piece) { return none }
+  if pieces.any(other => other.overlaps(piece)) { return none }
+
+  pieces.push(piece)
+  settled(@room, pieces)
+}
+
+// Puts the item inside the holder, or returns none unless that's in the bag, open and empty.
+pub fn Bag.stuffing(self, item: Item, holder: Item) -> Bag? {
+  piece = try @piece_of(holder)
+  if piece.inside is some(inside) and inside != item { return none }
+  @placing(Piece { ..piece, inside: item })
+}
+
+// Takes the item out, along with its contents, and lets everything else fall.
+pub fn Bag.without(self, item: Item) -> Bag { settled(@room, lifting(@pieces, item)) }
+
+// The pieces that are left when an item is lifted out, before anything has had time to fall.
+fn lifting(take pieces: List<Piece>, item: Item) -> List<Piece> {
+  if pieces.find_where(piece => piece.item() == item) is some(index) {
+    _ = pieces.remove(index)
+  } else if pieces.find_where(piece => piece.inside == item) is some(index) {
+    pieces[index].inside = none
+  }
+
+  pieces
+}
+
+fn settled(room: Room, take pieces: List<Piece>) -> Bag {
+  proved require are_apart(pieces) and are_inside(room, pieces)
+
+  while first_to_fall(room, pieces) is some(index) {
+    invariant are_apart(pieces) and are_inside(room, pieces)
+
+    pieces[index] = pieces[index].lowered()
+  }
+
+  Bag { room, pieces }
+}
+
+fn first_to_fall(room: Room, pieces: [Piece]) -> Int? {
+  for index in 0..pieces.size {
+    if can_fall(room, pieces, index) { return index }
+  }
+
+  none
+}
+
+fn can_fall(room: Room, pieces: [Piece], index: Int) -> Bool {
+  lowered = pieces[index].lowered()
+  for other_index, other in pieces {
+    if other_index != index and other.overlaps(lowered) { return false }
+  }
+
+  room.encloses(lowered)
+}

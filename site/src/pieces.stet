@@ -1,0 +1,63 @@
+// A piece is an item in one of its forms, turned and put somewhere, with whatever it holds.
+import ./items { Form, Item }
+import ./shapes { Cell, Shape, Turns }
+
+// `at` is the top left corner of the box round the piece.
+pub data Piece {
+  form: Form,
+  turns: Turns = 0,
+  at: Cell = Cell { x: 0, y: 0 },
+  inside: Item? = none,
+}
+
+pub fn Piece.item(self) -> Item { @form.item }
+
+// The piece's own item, and then whatever is inside it.
+pub fn Piece.items(self) -> List<Item> {
+  if @inside is some(inside) { [@item(), inside] } else { [@item()] }
+}
+
+pub fn Piece.weight(self) -> Int {
+  // An item's contents add to its weight.
+  claim result == @items().sum(item => item.weight)
+
+  @item().weight + (@inside?.weight else 0)
+}
+
+pub fn Piece.shape(self) -> Shape { @form.shape().turned(@turns) }
+
+pub fn Piece.cells(self) -> List<Cell> {
+  // Neither its form, its turn nor its contents change how many cells an item covers.
+  claim result.size == @item().size
+
+  @shape().cells.map(cell => cell.plus(@at))
+}
+
+pub fn Piece.covers(self, cell: Cell) -> Bool { @cells().has(cell) }
+
+pub fn Piece.overlaps(self, other: Piece) -> Bool {
+  theirs = other.cells()
+  @cells().any(cell => theirs.has(cell))
+}
+
+pub fn Piece.fits_contents(self) -> Bool {
+  if @inside is some(inside) { @form.can_hold(inside) } else { true }
+}
+
+pub fn Piece.moved_to(self, at: Cell) -> Piece { Piece { ..self, at } }
+
+pub fn Piece.lowered(self) -> Piece { @moved_to(@at.below()) }
+
+// A small thing's two forms are upright and lying, so turning it changes its form.
+pub fn Piece.turned(self) -> Piece {
+  if @item().is_small() { return @reshaped(@form.next()) }
+  Piece { ..self, turns: (@turns + 1) % 4 }
+}
+
+// The contents fall out if the new form has no hollow.
+pub fn Piece.reshaped(self, form: Form) -> Piece {
+  claim result.fits_contents()
+
+  inside = if @inside is some(item) and form.can_hold(item) { @inside } else { none }
+  Piece { form, at: @at, inside }
+}
