@@ -1,0 +1,107 @@
+// Finds what rests on what in a bag, what load reaches each thing, and what that crushes.
+import ./bags { Bag }
+import ./flow { Body }
+import ./items { Item }
+import ./pieces { Piece }
+import ./shapes { Cell }
+
+// An exact fraction of pounds.
+pub data Pounds { parts: Int, parts_per_pound: Int = 1 } where parts_per_pound >= 1
+
+// The weight that goes down through the bottom edge of a cell.
+pub data Press { cell: Cell, amount: Pounds }
+
+pub type Loads { borne: Map<Item, Pounds>, pub readonly presses: List<Press> }
+
+// A cell that rests on another item, or on the floor if `support` is none.
+data Foot { cell: Cell, support: Item? }
+data Standing { piece: Piece, feet: List<Foot> }
+
+pub fn Pounds.exceeds(self, limit: Int) -> Bool {
+  // The figure that's shown is over the limit exactly when the true load is.
+  claim result == (@tenths() > limit * 10)
+
+  @parts > limit * @parts_per_pound
+}
+
+// This rounds up, so that a load just over a limit of 3 isn't shown as 3.
+pub fn Pounds.tenths(self) -> Int { (@parts * 10).ceil_div(@parts_per_pound) }
+
+pub fn Pounds.figure(self) -> Text {
+  tenths = @tenths()
+  if tenths % 10 == 0 { "{tenths / 10}" } else { "{tenths / 10}.{tenths % 10}" }
+}
+
+pub fn Loads.new(bag: Bag) -> Loads {
+  pile = top_down(standings(bag))
+  passed = flow.pass_down(pile.map(standing => body_of(standing, pile)))
+  parts_per_pound = passed.parts_per_pound
+
+  var borne = Map<Item, Pounds>(), presses = List<Press>()
+  for index, standing in pile {
+    borne[standing.piece.item()] = Pounds { parts: passed.loads[index], parts_per_pound }
+    amount = Pounds { parts: passed.shares[index], parts_per_pound }
+    for foot in standing.feet { presses.push(Press { cell: foot.cell, amount }) }
+  }
+
+  Loads { borne, presses }
+}
+
+// No load reaches a thing that's inside another, or that isn't in the bag.
+pub fn Loads.reaching(self, item: Item) -> Pounds { @borne.get(item) else Pounds { parts: 0 } }
+
+pub fn Loads.crushes(self, item: Item) -> Bool {
+  // A thing is crushed when the load that reaches it exceeds its limit, and only then.
+  claim result == (@reaching(item).parts > item.limit * @reaching(item).parts_per_pound)
+
+  // However soft a thing is, it's safe with nothing on top of it.
+  claim if @reaching(item).parts == 0 { not result }
+
+  @reaching(item).exceeds(item.limit)
+}
+
+pub fn Loads.crushed(self) -> List<Item> { @borne.keys().filter(item => @crushes(item)) }
+
+fn standings(bag: Bag) -> List<Standing> {
+  var owners = Map<Cell, Item>()
+  for piece in bag.pieces {
+    for cell in piece.cells() { owners[cell] = piece.item() }
+  }
+
+  bag.pieces.map(piece => Standing { piece, feet: feet_of(piece, owners, bag.room.height) })
+}
+
+fn feet_of(piece: Piece, owners: Map<Cell, Item>, floor_y: Int) -> List<Foot> {
+  var feet = List<Foot>()
+  for cell in piece.cells() {
+    if cell.below().y == floor_y {
+      feet.push(Foot { cell, support: none })
+    } else if owners.get(cell.below()) is some(owner) and owner != piece.item() {
+      feet.push(Foot { cell, support: owner })
+    }
+  }
+
+  feet
+}
+
+// Puts each piece before those that it rests on. There's always such an order, because no form has
+// a gap in a column by which it could be both above and below another.
+fn top_down(take waiting: List<Standing>) -> List<Standing> {
+  var pile = List<Standing>()
+  while not waiting.is_empty() {
+    top = waiting.find_where(it => not bears_any(it.piece.item(), waiting))
+    pile.push(waiting.remove(top else panic("some pieces rest on each other in a circle")))
+  }
+
+  pile
+}
+
+fn bears_any(item: Item, others: [Standing]) -> Bool {
+  others.any(other => other.feet.any(foot => foot.support == item))
+}
+
+fn body_of(standing: Standing, pile: [Standing]) -> Body {
+  feet =
+    standing.feet.map(foot => pile.find_where(it => it.piece.item() == foot.support) else pile.size)
+  Body { weight: standing.piece.weight(), feet }
+}
