@@ -24,7 +24,10 @@ spec fn are_apart(pieces: [Piece]) -> Bool {
   }
 }
 
-pub fn Room.size(self) -> Int { @width * @height }
+// Every cell, row by row from the floor up.
+pub fn Room.cells(self) -> List<Cell> {
+  List.filled_by(@width * @height, i => Cell { x: i % @width, y: @height - 1 - i / @width })
+}
 
 pub fn Room.has(self, cell: Cell) -> Bool { 0 <= cell.x < @width and 0 <= cell.y < @height }
 
@@ -35,6 +38,22 @@ pub fn Room.encloses(self, piece: Piece) -> Bool {
 }
 
 pub fn Bag.new(room: Room) -> Bag { Bag { room, pieces: [] } }
+
+// Puts all the pieces in at once, or returns none if they don't fit or an item is there twice.
+pub fn Bag.holding(room: Room, pieces: [Piece]) -> Bag? {
+  items = pieces.flat_map(piece => piece.items())
+  if Set.of(items).size != items.size { return none }
+
+  var placed = List<Piece>()
+  for piece in pieces {
+    invariant are_apart(placed) and are_inside(room, placed)
+
+    if not fits(room, placed, piece) { return none }
+    placed.push(piece)
+  }
+
+  settled(room, placed)
+}
 
 // Everything in the bag, including what's inside something else.
 pub fn Bag.items(self) -> List<Item> { @pieces.flat_map(piece => piece.items()) }
@@ -52,8 +71,7 @@ pub fn Bag.piece_at(self, cell: Cell) -> Piece? { @pieces.first_where(it => it.c
 pub fn Bag.placing(self, piece: Piece) -> Bag? {
   var pieces = lifting(@pieces, piece.item())
   if piece.inside is some(inside) { pieces = lifting(pieces, inside) }
-  if not piece.fits_contents() or not @room.encloses(piece) { return none }
-  if pieces.any(other => other.overlaps(piece)) { return none }
+  if not fits(@room, pieces, piece) { return none }
 
   pieces.push(piece)
   settled(@room, pieces)
@@ -67,7 +85,11 @@ pub fn Bag.stuffing(self, item: Item, holder: Item) -> Bag? {
 }
 
 // Takes the item out, along with its contents, and lets everything else fall.
-pub fn Bag.without(self, item: Item) -> Bag { settled(@room, lifting(@pieces, item)) }
+pub fn Bag.without(take self, item: Item) -> Bag { settled(@room, lifting(@pieces, item)) }
+
+fn fits(room: Room, others: [Piece], piece: Piece) -> Bool {
+  piece.fits_contents() and room.encloses(piece) and not others.any(other => other.overlaps(piece))
+}
 
 // The pieces that are left when an item is lifted out, before anything has had time to fall.
 fn lifting(take pieces: List<Piece>, item: Item) -> List<Piece> {

@@ -62,6 +62,11 @@ pub fn Loads.crushes(self, item: Item) -> Bool {
 
 pub fn Loads.crushed(self) -> List<Item> { @borne.keys().filter(item => @crushes(item)) }
 
+// The bag's pieces in an order that they could be packed in, each after all that it rests on.
+pub fn bottom_up(bag: Bag) -> List<Piece> {
+  top_down(standings(bag)).map(standing => standing.piece).reversed()
+}
+
 fn standings(bag: Bag) -> List<Standing> {
   var owners = Map<Cell, Item>()
   for piece in bag.pieces {

@@ -1,0 +1,116 @@
+// Makes up packs, by filling a bag at random and keeping a filling that crushes nothing.
+import random { Rng }
+import ./bags { Bag, Room }
+import ./deals { Deal }
+import ./items { Item }
+import ./loads { Loads }
+import ./pieces { Piece }
+import ./shapes { Cell }
+
+// `spare` is how many cells the solution may leave empty.
+pub data Recipe { room: Room, spare: Int }
+
+// The dealer finds this many packs, and deals the one in which weight matters most.
+const candidates = 4
+
+const poses: List<List<Piece>> = Item.all.map(item => poses_of(item))
+
+pub fn deal(recipe: Recipe, edit rng: Rng) -> Deal {
+  var found = List<Deal>()
+  while found.size < candidates {
+    if attempt(recipe, edit rng) is some(next) { found.push(next) }
+  }
+
+  found.max_by(it => strain(it.solution)) else panic("there's at least one candidate")
+}
+
+// Throws in what will fit of everything but the crown, with no thought for forms or weight.
+pub fn pack_hastily(dealt: Deal, edit rng: Rng) -> Bag {
+  var items = dealt.items().filter(item => item != :crown), bag = Bag(dealt.solution.room)
+  rng.shuffle(edit items)
+  for item in items { bag = thrown_in(item, bag) }
+  bag
+}
+
+fn thrown_in(item: Item, take bag: Bag) -> Bag {
+  for at in bag.room.cells() {
+    if bag.placing(Piece { form: item.usual_form(), at }) is some(fuller) { return fuller }
+  }
+
+  bag
+}
+
+// Puts the crown at the top, and then covers each empty cell from the floor up.
+fn attempt(recipe: Recipe, edit rng: Rng) -> Deal? {
+  crown = crown_on_top(recipe.room, edit rng)
+  var pieces = List.filled(1, crown), unused = sturdy_first(edit rng), gaps = 0
+  var free = Set.of(recipe.room.cells())
+  for cell in crown.cells() { _ = free.swap_remove(cell) }
+
+  for cell in recipe.room.cells() {
+    if not free.has(cell) { continue }
+    if covering(cell, free, unused, edit rng) is some(piece) {
+      unused.retain(item => item != piece.item())
+      for taken in piece.cells() { _ = free.swap_remove(taken) }
+      pieces.push(piece)
+    } else {
+      gaps += 1
+      if gaps > recipe.spare { return none }
+    }
+  }
+
+  fill_hollows(edit pieces, unused)
+  Deal.solved_by(try Bag.holding(recipe.room, pieces))
+}
+
+fn crown_on_top(room: Room, edit rng: Rng) -> Piece {
+  crown = rng.choice(poses[Int(Item.crown)]) else panic("the crown has a pose")
+  crown.moved_to(Cell { x: rng.between(0, room.width - crown.shape().width), y: 0 })
+}
+
+// A shuffle in which sturdy things tend to come early, and so to end up low in the bag.
+fn sturdy_first(edit rng: Rng) -> List<Item> {
+  var ranked = List<(Int, Item)>()
+  for item in Item.all.filter(it => it != :crown) {
+    ranked.push((min(item.limit, 20) + rng.below(36), item))
+  }
+
+  ranked.sorted_by(entry => -entry.0).map(entry => entry.1)
+}
+
+// The first of the items that can cover the cell, posed at random among the ways that it can.
+fn covering(cell: Cell, free: Set<Cell>, items: [Item], edit rng: Rng) -> Piece? {
+  for item in items {
+    fitting = poses[Int(item)].filter_map(pose => anchored(pose, cell, free))
+    if rng.choice(fitting) is some(piece) { return piece }
+  }
+
+  none
+}
+
+// Moves the left end of the pose's bottom row to the cell, if all that it then covers is free.
+fn anchored(pose: Piece, cell: Cell, free: Set<Cell>) -> Piece? {
+  cells = pose.shape().cells
+  corner = try cells.min_by(it => (-it.y, it.x))
+  at = Cell { x: cell.x - corner.x, y: cell.y - corner.y }
+  if cells.all(it => free.has(it.plus(at))) { pose.moved_to(at) } else { none }
+}
+
+// The player then has more than the bag has cells for, and has to use the hollows too.
+fn fill_hollows(edit pieces: List<Piece>, unused: [Item]) {
+  var small = unused.filter(item => item.is_small())
+  for edit piece in pieces {
+    if piece.form.is_hollow() { piece.inside = small.pop() }
+  }
+}
+
+// How near things are to their limits, as a sum of percentages.
+fn strain(bag: Bag) -> Int {
+  borne = Loads(bag)
+  bag.items().sum(item => borne.reaching(item).tenths() * 10 / max(item.limit, 1))
+}
+
+fn poses_of(item: Item) -> List<Piece> {
+  turns = if item.is_small() { 1 } else { 4 }
+  item.forms().flat_map(form => List.filled_by(turns, i => Piece { form, turns: i }))
+}

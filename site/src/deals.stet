@@ -1,0 +1,44 @@
+// A deal is a pack to be solved. It can only be made from its own solution.
+import ./bags { Bag }
+import ./items { Item }
+import ./loads { Loads }
+import ./pieces { Piece }
+
+// The belongings and the bag that the player is given are those of the solution.
+pub type Deal { pub readonly solution: Bag }
+  // Every pack dealt has an arrangement that brings everything home intact.
+  claim @solution.has(:crown) and Loads(@solution).crushed().is_empty()
+
+// One step toward the solution: the piece that was placed, and the bag after that.
+pub data Hint { piece: Piece, bag: Bag }
+
+pub fn Deal.solved_by(take solution: Bag) -> Deal? {
+  if not solution.has(:crown) or not Loads(solution).crushed().is_empty() { return none }
+  Deal { solution }
+}
+
+// These are in a fixed order, which gives nothing away.
+pub fn Deal.items(self) -> List<Item> {
+  claim every item: Item { result.has(item) == @solution.has(item) }
+
+  packed = @solution.items()
+  Item.all.filter(item => packed.has(item))
+}
+
+// Places the lowest piece of the solution that isn't in place yet, and takes out what's in its way.
+pub fn Deal.hint(self, bag: Bag) -> Hint? {
+  piece = try loads.bottom_up(@solution).first_where(it => not is_in_place(it, bag))
+  var cleared = bag
+  while in_the_way(piece, cleared) is some(item) { cleared = cleared.without(item) }
+  Hint { piece, bag: try cleared.placing(piece) }
+}
+
+fn in_the_way(piece: Piece, bag: Bag) -> Item? {
+  bag.pieces.first_where(other => other.item() != piece.item() and other.overlaps(piece))?.item()
+}
+
+// This compares cells, since a piece may look the same after a turn.
+fn is_in_place(piece: Piece, bag: Bag) -> Bool {
+  packed = bag.piece_of(piece.item()) else return false
+  packed.inside == piece.inside and packed.cells().all(cell => piece.covers(cell))
+}
