@@ -11,7 +11,7 @@ import ./shapes { Cell }
 pub data Recipe { room: Room, spare: Int }
 
 // The dealer finds this many packs, and deals the one in which weight matters most.
-const candidates = 4
+const candidates = 8
 
 const poses: List<List<Piece>> = Item.all.map(item => poses_of(item))
 
@@ -43,7 +43,7 @@ fn thrown_in(item: Item, take bag: Bag) -> Bag {
 // Puts the crown at the top, and then covers each empty cell from the floor up.
 fn attempt(recipe: Recipe, edit rng: Rng) -> Deal? {
   crown = crown_on_top(recipe.room, edit rng)
-  var pieces = List.filled(1, crown), unused = sturdy_first(edit rng), gaps = 0
+  var pieces = List.filled(1, crown), unused = draw_items(recipe.room, edit rng), gaps = 0
   var free = Set.of(recipe.room.cells())
   for cell in crown.cells() { _ = free.swap_remove(cell) }
 
@@ -68,11 +68,11 @@ fn crown_on_top(room: Room, edit rng: Rng) -> Piece {
   crown.moved_to(Cell { x: rng.between(0, room.width - crown.shape().width), y: 0 })
 }
 
-// A shuffle in which sturdy things tend to come early, and so to end up low in the bag.
-fn sturdy_first(edit rng: Rng) -> List<Item> {
+// Draws somewhat more than the bag can take. Sturdy things tend to come first, to go in lowest.
+fn draw_items(room: Room, edit rng: Rng) -> List<Item> {
   var ranked = List<(Int, Item)>()
-  for item in Item.all.filter(it => it != :crown) {
-    ranked.push((min(item.limit, 20) + rng.below(36), item))
+  for item in rng.sample(Item.all.filter(it => it != :crown), room.cells().size / 3 + 1) {
+    ranked.push((min(item.limit, 20) + rng.below(24), item))
   }
 
   ranked.sorted_by(entry => -entry.0).map(entry => entry.1)
