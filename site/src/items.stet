@@ -1,5 +1,5 @@
 // Everything that an adventurer might own, and the forms that each thing can take.
-import ./shapes { Shape }
+import ./shapes { Cell, Shape }
 
 // `size` is in cells. `weight` is in pounds, and so is `limit`, the greatest load that it can bear.
 pub table Item | label: Str   | size: Int | weight: Int | limit: Int {
@@ -91,6 +91,12 @@ pub fn Form.shape(self) -> read Shape {
 }
 
 pub fn Form.is_hollow(self) -> Bool { @picture.has('o') }
+
+// The hollow cells, before any turn.
+pub fn Form.hollow(self) -> List<Cell> {
+  rows = @picture.split('/').list()
+  @shape().cells.filter(cell => rows[cell.y][cell.x] == 'o')
+}
 
 pub fn Form.can_hold(self, item: Item) -> Bool {
   @is_hollow() and item.is_small() and item != @item

@@ -24,7 +24,7 @@ test "however a form is turned, none of its columns has a gap, and each touches 
 test "a hollow has as many cells as whatever it can hold" {
   form = each(Form.all)
   for item in Item.all.filter(item => form.can_hold(item)) {
-    expect form.picture.bytes.count(mark => mark == 'o') == item.size
+    expect form.hollow().size == item.size
   }
 }
 

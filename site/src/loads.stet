@@ -8,7 +8,7 @@ import ./shapes { Cell }
 // An exact fraction of pounds.
 pub data Pounds { parts: Int, parts_per_pound: Int = 1 } where parts_per_pound >= 1
 
-// The weight that goes down through the bottom edge of a cell.
+// All the weight that one piece passes to one support, and the middle cell of those that touch it.
 pub data Press { cell: Cell, amount: Pounds }
 
 pub type Loads { borne: Map<Item, Pounds>, pub readonly presses: List<Press> }
@@ -40,8 +40,8 @@ pub fn Loads.new(bag: Bag) -> Loads {
   var borne = Map<Item, Pounds>(), presses = List<Press>()
   for index, standing in pile {
     borne[standing.piece.item()] = Pounds { parts: passed.loads[index], parts_per_pound }
-    amount = Pounds { parts: passed.shares[index], parts_per_pound }
-    for foot in standing.feet { presses.push(Press { cell: foot.cell, amount }) }
+    share = Pounds { parts: passed.shares[index], parts_per_pound }
+    presses += presses_of(standing.feet, share)
   }
 
   Loads { borne, presses }
@@ -87,6 +87,15 @@ fn feet_of(piece: Piece, owners: Map<Cell, Item>, floor_y: Int) -> List<Foot> {
   }
 
   feet
+}
+
+fn presses_of(feet: [Foot], share: Pounds) -> List<Press> {
+  var touching = Map<Item?, List<Cell>>()
+  for foot in feet { touching.get_or_insert(foot.support, []).push(foot.cell) }
+  touching.values().map(cells => Press {
+    cell: cells[cells.size / 2],
+    amount: Pounds { ..share, parts: share.parts * cells.size },
+  })
 }
 
 // Puts each piece before those that it rests on. There's always such an order, because no form has

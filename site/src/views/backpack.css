@@ -1,0 +1,23 @@
+.backpack { display: block; width: 100%; height: 100%; overflow: visible }
+
+.canvas { stroke: var(--ink); stroke-width: 5; stroke-linejoin: round }
+.shadow { fill: #0006; stroke: none }
+.cloth { fill: #a8844e }
+.leather { fill: #7d4526 }
+.strap { fill: #55301c }
+.buckle { fill: none; stroke: var(--gold); stroke-linecap: round }
+.stitch { fill: none; stroke: #f3dcae; stroke-width: 2.5; stroke-dasharray: 9 8; opacity: 0.75 }
+.lining { fill: #2a1d18 }
+.cell { fill: #392921; stroke: none }
+
+.piece, .tag { transition: translate 0.16s ease-in }
+.piece.overloaded { --tile-edge: var(--alarm); --tile-edge-width: 6 }
+
+text { font: 700 16px var(--font-figures); text-anchor: middle; fill: var(--ink) }
+.tag, .arrow { pointer-events: none }
+.tag rect { fill: var(--paper); stroke: var(--ink); stroke-width: 2 }
+.tag.overloaded rect { fill: #c8281e; stroke: white }
+.tag.overloaded text { fill: white }
+.arrow path { fill: #1d2440; stroke: #b9cdf5; stroke-width: 2; stroke-linejoin: round }
+.arrow text { fill: white }
+.arrow .long { font-size: 14px }

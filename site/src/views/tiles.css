@@ -1,0 +1,1 @@
+.tile { stroke: var(--tile-edge, #fff3); stroke-width: var(--tile-edge-width, 2) }
