@@ -43,7 +43,7 @@ pub table Form      | item: Item | label: Str     | picture: Str {
   cloak_twisted     | :cloak     | "twisted"      | "##../.###"
   blanket_folded    | :blanket   | "folded"       | "##/##"
   blanket_rolled    | :blanket   | "rolled"       | "####"
-  blanket_stuffed   | :blanket   | "stuffed"      | "###/.#."
+  blanket_bunched   | :blanket   | "bunched"      | ".#./###"
   boot_open         | :boot      | "open"         | "o./o./##"
   boot_folded       | :boot      | "folded"       | "##/##"
   hat_pointed       | :hat       | "pointed"      | ".o./#o#"

@@ -35,4 +35,4 @@ test "a boot holds a bottle, but not bread, and not once it's folded" {
 }
 
 expect Form.blanket_folded.next() == :blanket_rolled
-expect Form.blanket_stuffed.next() == :blanket_folded
+expect Form.blanket_bunched.next() == :blanket_folded
