@@ -7,8 +7,49 @@
   --paper: #f8ecd0;
   --gold: #f5c33b;
   --alarm: #ff5343;
-  --font-heading: "Iowan Old Style", "Palatino Linotype", Palatino, Georgia, serif;
+  --dusk: linear-gradient(#161a38, #3d3060 32%, #a5566a 56%, #f0a068 70%);
+  --font-heading: "Iowan Old Style", "Palatino Linotype", Palatino, Georgia, "Times New Roman", serif;
   --font-figures: "Helvetica Neue", Arial, sans-serif;
 }
 
-body { background: #1c2033 }
+html, body { background: #1b2430 }
+
+.page {
+  isolation: isolate;
+  display: grid;
+  grid-template: auto 1fr / minmax(0, 86rem);
+  justify-content: center;
+  min-height: 100dvh;
+  padding: 0.75rem 1.5rem 1rem;
+}
+
+.backdrop {
+  position: fixed;
+  inset: 0;
+  z-index: -1;
+  width: 100%;
+  height: 100%;
+  background: var(--dusk);
+}
+
+.masthead { display: flex; gap: 0.25rem; align-items: center; background: none }
+
+.masthead h1 {
+  display: flex;
+  gap: 0.5rem;
+  align-items: center;
+  margin: 0 auto 0 0;
+  color: var(--gold);
+  font-size: clamp(1.05rem, 4.6vw, 1.8rem);
+}
+
+.camp { display: grid; grid-template: "stage panel" / minmax(0, 1fr) minmax(27rem, 46%); gap: 2rem }
+
+@media (max-width: 56rem) {
+  .page { padding: 0.25rem 0.6rem 0.5rem }
+  .camp { grid-template: "brief" auto "stage" 1fr "packing" auto / minmax(0, 1fr); gap: 0.4rem }
+}
+
+@media (prefers-reduced-motion: reduce) {
+  * { animation: none !important; transition: none !important }
+}

@@ -1,11 +1,20 @@
+import icons { Icon }
 import ./art/materials { Patterns }
-import ./quests { Quest }
-import ./views/backpack { Backpack }
+import ./art/scenery { Backdrop }
+import ./keys
+import ./views/panel { Panel }
+import ./views/stage { Stage }
 
 view Page() {
-  <main>
+  <div class="page light" on.keydown={keys.press(event)}>
     <Patterns/>
-    <h1>"Room for the Crown"</h1>
-    <Backpack bag={Quest(2).start} role="img" aria-label="The pack"/>
-  </main>
+    <Backdrop/>
+    <header class="masthead dark">
+      <h1><Icon name={icons.crown}/>"Room for the Crown"</h1>
+    </header>
+    <main class="camp">
+      <Panel/>
+      <Stage/>
+    </main>
+  </div>
 }

@@ -11,6 +11,9 @@
 .cell { fill: #392921; stroke: none }
 
 .piece, .tag { transition: translate 0.16s ease-in }
+.piece.held { --tile-edge: var(--gold); --tile-edge-width: 6; filter: brightness(1.15) }
+.piece.lifted { opacity: 0.2 }
+.misfit { --tile-edge: var(--alarm); --tile-edge-width: 6; --tile-dashes: 14 10; opacity: 0.75 }
 .piece.overloaded { --tile-edge: var(--alarm); --tile-edge-width: 6 }
 
 text { font: 700 16px var(--font-figures); text-anchor: middle; fill: var(--ink) }

@@ -5,19 +5,22 @@ import ../loads { Loads, Pounds, Press }
 import ../pieces { Piece }
 import ./outlines { unit }
 import ./tiles { Tile }
+import ../items { Item }
 
-pub view Backpack(bag: Bag, ...svg) {
+// `held` is highlighted, and `misfit` is drawn over the rest, as a piece that there's no room for.
+pub view Backpack(bag: Bag, held: Item? = none, misfit: Piece? = none) {
   live borne = Loads(bag)
 
   <svg
     class="backpack"
     viewBox="-85 -125 {bag.room.width * unit + 170} {bag.room.height * unit + 185}"
-    ...
   >
     <Canvas room={bag.room}/>
     for piece in bag.pieces.sorted_by(it => Int(it.item())) key piece.item() {
       <g
         class="piece"
+        class.held={held == piece.item()}
+        class.lifted={misfit?.item() == piece.item()}
         class.overloaded={@borne.crushes(piece.item())}
         data-item={piece.item().name}
         style.translate="{piece.at.x * unit}px {piece.at.y * unit}px"
@@ -32,6 +35,11 @@ pub view Backpack(bag: Bag, ...svg) {
         load={@borne.reaching(piece.item())}
         is_over={@borne.crushes(piece.item())}
       />
+    }
+    if misfit is some(piece) {
+      <g class="misfit" transform="translate({piece.at.x * unit} {piece.at.y * unit})">
+        <Tile piece={piece}/>
+      </g>
     }
   </svg>
 }

@@ -1,0 +1,99 @@
+// The pack that's being played, and every move that the player can make.
+import router
+import ./bags { Bag }
+import ./hands { Hand, Point }
+import ./items { Form, Item }
+import ./loads { Loads }
+import ./pieces { Piece }
+import ./quests { Number, Quest }
+import ./shapes { Cell }
+import ./words
+
+live number: Number = Number.of(router.query("pack")?.to_int() else 1) else 1
+
+pub var quest = Quest(@number)
+pub var bag = @quest.start
+pub var hand: Hand? = none
+
+// A sentence about what has just happened.
+pub var news = ""
+
+// How the player last shaped each thing, so that it stays that way on the ground.
+var poses = Map<Item, Piece>()
+
+// The bag as it would be if the hand let go now. The real one doesn't change until it does.
+pub live preview: Bag? = @hand?.dropped_into(@bag)
+pub live held: Item? = @hand?.piece.item()
+pub live overloaded = Loads(@bag).crushed()
+
+task follow_address {
+  restart on @number
+
+  if @quest.number != @number { open(@number) }
+}
+
+fn open(wanted: Number) {
+  @quest = Quest(wanted)
+  @bag = @quest.start
+  @hand = none
+  @news = ""
+  @poses = Map()
+}
+
+// The item as it's shaped now, whether it's in the hand, in the bag or on the ground.
+pub fn piece_of(item: Item) -> Piece {
+  if @hand is some(hand) and hand.piece.item() == item { return hand.piece }
+  @bag.piece_of(item) else @poses.get(item) else Piece { form: item.usual_form() }
+}
+
+pub fn pick_up(item: Item) {
+  if @held == item { return }
+  put_back()
+  @hand = Hand { piece: piece_of(item), aim: @bag.piece_of(item).map(it => hands.middle(it)) }
+  @news = ""
+}
+
+pub fn put_back() {
+  piece = @hand.take()?.piece else return
+  @poses[piece.item()] = Piece { form: piece.form, turns: piece.turns }
+}
+
+pub fn aim_at(point: Point?) {
+  if edit @hand is some(hand) { hand.aim = point }
+}
+
+pub fn nudge(x: Int, y: Int) { @hand = @hand?.nudged(Cell { x, y }, @bag.room) }
+
+pub fn turn() {
+  if edit @hand is some(hand) { hand.piece = hand.piece.turned() }
+}
+
+pub fn reshape(form: Form) {
+  // Starting from the packed piece brings back its contents, if an earlier form had no room for
+  // them.
+  piece = (@bag.piece_of(form.item) else piece_of(form.item)).reshaped(form)
+  if edit @hand is some(hand) { hand.piece = piece }
+}
+
+// The piece stays in the hand if there's no room for it.
+pub fn let_go() {
+  item = @held else return
+  if @preview is some(after) {
+    change(after, words.packed(item, @bag, after))
+  } else {
+    @news = "There’s no room for the {item.noun()} there."
+  }
+}
+
+pub fn take_out() {
+  item = @held else return
+  change(@bag.without(item), if @bag.has(item) { "You take out the {item.noun()}." } else { "" })
+}
+
+pub fn tip_out() { change(Bag(@bag.room), "You tip everything out.") }
+
+fn change(take after: Bag, take sentence: Text) {
+  put_back()
+  @bag = after
+  @news = sentence
+}

@@ -1,0 +1,58 @@
+// Playing by the keyboard.
+import widgets/shortcuts { Command }
+import ./game
+import ./items { Item }
+
+pub type Key = left | right | up | down | turn | reshape | take_out | put_back
+
+pub const commands: List<Command<Key>> = [
+  Command { id: Key.turn, label: "Turn it", keys: "r" },
+  Command { id: Key.reshape, label: "Change its form", keys: "f" },
+  Command { id: Key.left, label: "Move it left", keys: "left" },
+  Command { id: Key.right, label: "Move it right", keys: "right" },
+  Command { id: Key.up, label: "Move it up", keys: "up" },
+  Command { id: Key.down, label: "Move it down", keys: "down" },
+  Command { id: Key.take_out, label: "Take it out", keys: "backspace" },
+  Command { id: Key.put_back, label: "Put it back", keys: "escape" },
+]
+
+var listener = shortcuts.Listener()
+
+pub fn press(event: KeyEvent) {
+  // With an empty hand, the arrow keys are left to scroll the page.
+  piece = game.hand?.piece else return
+  key = @listener.press(event, commands) else return
+  match key {
+    :left => move(-1, 0)
+    :right => move(1, 0)
+    :up => move(0, -1)
+    :down => move(0, 1)
+    :turn => game.turn()
+    :reshape => game.reshape(piece.form.next())
+    :take_out => game.take_out()
+    :put_back => game.put_back()
+  }
+
+  return_focus(piece.item())
+}
+
+pub fn pick_up(item: Item) {
+  game.pick_up(item)
+  move(0, 0)
+}
+
+pub fn let_go() {
+  item = game.held else return
+  game.let_go()
+  return_focus(item)
+}
+
+// The pack takes the focus, so that Enter drops the piece and doesn't press some button.
+fn move(x: Int, y: Int) {
+  game.nudge(x, y)
+  Window.focus("pack")
+}
+
+fn return_focus(item: Item) {
+  if game.hand is none { Window.focus("card-{item.name}") }
+}

@@ -1,0 +1,33 @@
+// Steps and questions that the page's tests share.
+import test_tabs { BrowserTab, css }
+import ./items { Item }
+
+// Picks up the item by its card, and then presses each of the keys, which have spaces between them.
+pub fn handle(tab: BrowserTab, item: Item, keys: Str) {
+  tab.press_in(item.label, "enter")
+  for key in keys.split(' ') { tab.press(key) }
+}
+
+// The column and row of the top left corner of the item's drawing in the pack.
+pub fn drawn_at(tab: BrowserTab, item: Item) -> (Int, Int)? {
+  target = css("#pack .piece[data-item={item.name}]")
+  if tab.count(target) == 0 { return none }
+  style = try tab.attribute(target, "style")
+  numbers =
+    style.replace("px", " ").replace(":", " ").split(' ').list().filter_map(it => it.to_int())
+
+  // A browser leaves out a second number that's zero.
+  (numbers[0] / 100, (numbers.get(1) else 0) / 100)
+}
+
+pub fn news(tab: BrowserTab) -> Text { tab.texts(css(".news")).join("") }
+
+pub fn card(tab: BrowserTab, item: Item) -> Text {
+  tab.texts(css("#figures-{item.name}, #place-{item.name}")).join(", ")
+}
+
+pub fn solve_first_pack(tab: BrowserTab) {
+  handle(tab, :blanket, "f enter")
+  handle(tab, :bottle, "r right right enter")
+  handle(tab, :crown, "enter")
+}

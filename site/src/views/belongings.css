@@ -1,0 +1,59 @@
+.belongings {
+  display: grid;
+  grid-template-columns: repeat(auto-fill, minmax(7.6rem, 1fr));
+  gap: 0.85rem 0.5rem;
+  align-content: start;
+  margin: 0;
+  padding: 0.6rem 0 0.25rem;
+  list-style: none;
+}
+
+li { margin: 0 }
+
+.belonging {
+  --portrait-height: 4.1rem;
+  position: relative;
+  display: grid;
+  gap: 0;
+  width: 100%;
+  padding: 0.8rem 0.25rem 0.4rem;
+  border: 2px solid #b98a3c;
+  border-radius: 0.7rem;
+  background: #fffaf0;
+  box-shadow: 0 3px 0 #b98a3c;
+  color: var(--ink);
+  line-height: 1.25;
+  text-align: center;
+  cursor: grab;
+  user-select: none;
+  -webkit-user-select: none;
+  touch-action: none;
+}
+
+.belonging.packed { border-color: #dcc9a0; background: #eeddb9; box-shadow: none }
+.belonging.overloaded { border-color: #c8281e }
+.belonging[aria-pressed="true"] { border-color: var(--ink); background: #ffe18a; box-shadow: 0 3px 0 var(--ink) }
+
+strong { margin-top: 0.25rem; font-family: var(--font-heading); font-size: 1rem }
+.figures { font-size: 0.76rem; white-space: nowrap }
+.figures b { font-size: 0.88rem }
+
+.place {
+  position: absolute;
+  top: -0.6rem;
+  left: 0.4rem;
+  padding: 0.05rem 0.45rem;
+  border-radius: 1rem;
+  background: var(--gold);
+  font-size: 0.72rem;
+  font-weight: 700;
+}
+
+.packed .place { background: #4c7343; color: white }
+.overloaded .place { background: #c8281e; color: white }
+
+/* On a phone the cards are one row. A sideways swipe scrolls it, and an upward one lifts a card. */
+@media (max-width: 56rem) {
+  .belongings { grid: none / auto-flow 7.6rem; overflow-x: auto }
+  .belonging { --portrait-height: 2.9rem; touch-action: pan-x }
+}

@@ -1,0 +1,39 @@
+// A card for each belonging, with its weight and its limit printed on it.
+import ../game
+import ../items { Item }
+import ../keys
+import ./tiles { Portrait }
+
+pub view Belongings() {
+  <ul class="belongings" aria-label="Belongings">
+    for item in game.quest.deal.items() { <li><Card item={item}/></li> }
+  </ul>
+}
+
+view Card(item: Item) {
+  live piece = game.piece_of(item)
+
+  <button
+    id="card-{item.name}"
+    class="belonging plain"
+    class.packed={game.bag.has(item)}
+    class.overloaded={game.overloaded.has(item)}
+    aria-label={item.label}
+    aria-describedby="figures-{item.name} place-{item.name}"
+    aria-pressed={game.held == item}
+    on.click={keys.pick_up(item)}
+  >
+    <Portrait piece={@piece}/>
+    <strong>{item.label}</strong>
+    <span id="figures-{item.name}" class="figures">
+      "weighs " <b>{@piece.weight()}</b> " · bears " <b>{item.limit}</b>
+    </span>
+    <span id="place-{item.name}" class="place">{whereabouts(item)}</span>
+  </button>
+}
+
+fn whereabouts(item: Item) -> Text {
+  if game.bag.holder_of(item) is some(holder) { return "in the {holder.item().noun()}" }
+  if game.overloaded.has(item) { return "overloaded" }
+  if game.bag.has(item) { "packed" } else { "left out" }
+}

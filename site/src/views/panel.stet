@@ -1,0 +1,36 @@
+// The sheet beside the pack: which quest this is, what's to be packed, and what to do next.
+import icons { Icon }
+import ../game
+import ../quests
+import ./belongings { Belongings }
+
+pub view Panel() {
+  <div class="panel">
+    <Brief/>
+    <div class="packing">
+      <Belongings/>
+      <Actions/>
+    </div>
+  </div>
+}
+
+view Brief() {
+  number = game.quest.number
+
+  <div class="brief">
+    <p class="eyebrow">
+      <span>"Pack {number}"</span>
+      <span class="tally">"{game.bag.items().size} of {game.quest.deal.items().size} packed"</span>
+    </p>
+    <h2>{quests.title(number)}</h2>
+    <p class="advice">{quests.advice(number)}</p>
+  </div>
+}
+
+view Actions() {
+  <div class="actions">
+    <button disabled={game.bag.pieces.is_empty()} on.click={game.tip_out()}>
+      <Icon name={icons.package_open}/>"Tip out"
+    </button>
+  </div>
+}

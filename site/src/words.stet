@@ -1,0 +1,30 @@
+// Sentences about a bag.
+import ./bags { Bag }
+import ./items { Item }
+import ./loads { Loads }
+
+// Names things as in "the eggs, the map and the hat".
+pub fn listed(items: [Item]) -> Text {
+  names = items.map(item => "the {item.noun()}")
+  if names.size <= 1 { return names.join("") }
+  "{names[..names.size - 1].join(", ")} and {names[names.size - 1]}"
+}
+
+pub fn packed(item: Item, before: Bag, after: Bag) -> Text {
+  var sentence = match after.holder_of(item) {
+    some(holder) => "You stuff the {item.noun()} into the {holder.item().noun()}."
+    none => "You pack the {item.noun()}."
+  }
+
+  spilled = before.items().filter(it => not after.has(it))
+  if not spilled.is_empty() {
+    sentence.add(" That leaves {listed(spilled)} on the ground.")
+  }
+
+  overloaded = Loads(after).crushed()
+  if not overloaded.is_empty() { sentence.add(" There’s too much on {listed(overloaded)}!") }
+  sentence
+}
+
+expect listed([:eggs]) == "the eggs"
+expect listed([:eggs, :map, :hat]) == "the eggs, the map and the hat"
