@@ -2,11 +2,19 @@ import icons { Icon }
 import ./art/materials { Patterns }
 import ./art/scenery { Backdrop }
 import ./keys
+import ./pointer
 import ./views/panel { Panel }
-import ./views/stage { Stage }
+import ./views/stage { Dragged, Stage }
 
 view Page() {
-  <div class="page light" on.keydown={keys.press(event)}>
+  <div
+    class="page light"
+    on.keydown={keys.press(event)}
+    on.pointermove={pointer.move(event)}
+    on.pointerup={pointer.release(event)}
+    on.pointercancel={pointer.cancel(event)}
+    on.contextmenu={pointer.context_menu(event)}
+  >
     <Patterns/>
     <Backdrop/>
     <header class="masthead dark">
@@ -16,5 +24,6 @@ view Page() {
       <Panel/>
       <Stage/>
     </main>
+    <Dragged/>
   </div>
 }

@@ -66,6 +66,12 @@ pub fn Bag.holder_of(self, item: Item) -> Piece? { @pieces.first_where(it => it.
 
 pub fn Bag.piece_at(self, cell: Cell) -> Piece? { @pieces.first_where(it => it.covers(cell)) }
 
+// What's seen in a cell, which in a full hollow is the contents and not the holder.
+pub fn Bag.item_at(self, cell: Cell) -> Item? {
+  piece = try @piece_at(cell)
+  if piece.hollow().has(cell) { piece.inside else piece.item() } else { piece.item() }
+}
+
 // Puts the piece in and lets everything fall, or returns none if it doesn't fit there. If its item
 // or its contents are in the bag already, they're moved.
 pub fn Bag.placing(self, piece: Piece) -> Bag? {

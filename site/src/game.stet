@@ -49,7 +49,8 @@ pub fn piece_of(item: Item) -> Piece {
 pub fn pick_up(item: Item) {
   if @held == item { return }
   put_back()
-  @hand = Hand { piece: piece_of(item), aim: @bag.piece_of(item).map(it => hands.middle(it)) }
+  @hand = Hand { piece: piece_of(item) }
+  aim_where_it_lies()
   @news = ""
 }
 
@@ -60,6 +61,10 @@ pub fn put_back() {
 
 pub fn aim_at(point: Point?) {
   if edit @hand is some(hand) { hand.aim = point }
+}
+
+pub fn aim_where_it_lies() {
+  aim_at(@bag.piece_of(@held else return).map(piece => hands.middle(piece)))
 }
 
 pub fn nudge(x: Int, y: Int) { @hand = @hand?.nudged(Cell { x, y }, @bag.room) }

@@ -33,6 +33,10 @@ pub fn Piece.cells(self) -> List<Cell> {
   @shape().cells.map(cell => cell.plus(@at))
 }
 
+pub fn Piece.hollow(self) -> List<Cell> {
+  @form.hollow().map(cell => @form.shape().turn_cell(cell, @turns).plus(@at))
+}
+
 pub fn Piece.covers(self, cell: Cell) -> Bool { @cells().has(cell) }
 
 pub fn Piece.overlaps(self, other: Piece) -> Bool {

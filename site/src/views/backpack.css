@@ -8,6 +8,7 @@
 .buckle { fill: none; stroke: var(--gold); stroke-linecap: round }
 .stitch { fill: none; stroke: #f3dcae; stroke-width: 2.5; stroke-dasharray: 9 8; opacity: 0.75 }
 .lining { fill: #2a1d18 }
+.cells { fill: none; stroke: none }
 .cell { fill: #392921; stroke: none }
 
 .piece, .tag { transition: translate 0.16s ease-in }

@@ -56,6 +56,7 @@ view Canvas(room: Room) {
     <path class="leather" d="M-32 {height - 50}h{width + 64}v48q0 44 -42 44H10q-42 0 -42 -44z"/>
     <rect class="stitch" x="-18" y="-14" width={width + 36} height={height + 38} rx="30"/>
     <rect class="lining" x="-4" y="-4" width={width + 8} height={height + 8} rx="18"/>
+    <rect class="cells" width={width} height={height}/>
     for i, cell in room.cells() key i {
       <rect
         class="cell"

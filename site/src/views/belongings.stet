@@ -2,6 +2,7 @@
 import ../game
 import ../items { Item }
 import ../keys
+import ../pointer
 import ./tiles { Portrait }
 
 pub view Belongings() {
@@ -10,6 +11,8 @@ pub view Belongings() {
   </ul>
 }
 
+// A click with a count of 0 comes from the keyboard. The empty handler makes the card follow a
+// drag.
 view Card(item: Item) {
   live piece = game.piece_of(item)
 
@@ -21,7 +24,9 @@ view Card(item: Item) {
     aria-label={item.label}
     aria-describedby="figures-{item.name} place-{item.name}"
     aria-pressed={game.held == item}
-    on.click={keys.pick_up(item)}
+    on.click={if event.click_count == 0 { keys.pick_up(item) }}
+    on.pointerdown={pointer.press_card(item, event)}
+    on.pointermove={}
   >
     <Portrait piece={@piece}/>
     <strong>{item.label}</strong>

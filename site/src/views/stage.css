@@ -20,3 +20,14 @@
   font: italic 1.05rem / 1.1 var(--font-heading);
   text-align: center;
 }
+
+.dragged {
+  position: fixed;
+  max-width: none;
+  translate: -50% -50%;
+  filter: drop-shadow(0 0.6rem 0.6rem #0008);
+  pointer-events: none;
+  transition: opacity 0.15s;
+}
+
+.dragged.faded { opacity: 0.4 }

@@ -1,8 +1,11 @@
 // The pack as the player handles it, with a preview of where the piece in the hand would land.
 import ../game
 import ../keys
+import ../pointer
 import ./backpack { Backpack }
 import ./hand_bar { HandBar }
+import ./outlines { unit }
+import ./tiles { Tile }
 
 pub view Stage() {
   live misfit = if game.preview is none { game.hand?.snapped(game.bag.room) } else { none }
@@ -14,6 +17,8 @@ pub view Stage() {
       tabindex="-1"
       role="application"
       aria-label="The pack. The arrow keys move what you hold, and Enter drops it."
+      on.pointerdown={pointer.press_pack(event)}
+      on.pointermove={}
       on.keydown.enter.prevent={keys.let_go()}
       on.keydown.space.prevent={keys.let_go()}
     >
@@ -22,4 +27,23 @@ pub view Stage() {
     <p class="news" role="status">{game.news}</p>
     <HandBar/>
   </div>
+}
+
+// The piece under the pointer. It fades over the pack, so that the preview shows through.
+pub view Dragged() {
+  drag = pointer.drag else return
+  hand = game.hand else return
+  shape = hand.piece.shape()
+
+  <svg
+    class="dragged"
+    class.faded={hand.aim is not none}
+    viewBox="0 0 {shape.width * unit} {shape.height * unit}"
+    aria-hidden="true"
+    style.left="{drag.x}px"
+    style.top="{drag.y}px"
+    style.width="{F64(shape.width) * drag.cell_size}px"
+  >
+    <Tile piece={hand.piece}/>
+  </svg>
 }

@@ -1,0 +1,117 @@
+// Playing by mouse or finger. A piece can be dragged, or tapped to take it in hand and then placed
+// by a second tap.
+import page
+import ./game
+import ./hands { Point }
+import ./items { Item }
+
+// A press becomes a drag once it has moved this many pixels.
+const drag_threshold = 7.0
+
+// `is_placing` is for a press on the pack with a piece already in hand.
+data Press { id: Int, start: Point, is_placing: Bool, is_drag: Bool = false }
+
+// Where a dragged piece's middle is in the window, and how large a cell is, in pixels.
+pub data Drag { x: F64, y: F64, cell_size: F64 }
+
+var press: Press? = none
+pub var drag: Drag? = none
+
+// How far the pointer is from the middle of the piece, in cells.
+var grip = Point { x: 0.0, y: 0.0 }
+
+pub fn press_card(item: Item, event: PointerEvent) {
+  if not begin(event, is_placing: false) { return }
+  game.pick_up(item)
+}
+
+pub fn press_pack(event: PointerEvent) {
+  point = in_cells(event) else return
+  if not begin(event, is_placing: game.hand is not none) { return }
+  if game.hand is not none { return aim(point) }
+
+  game.pick_up(game.bag.item_at(point.cell()) else return)
+  if game.hand?.aim is some(middle) { @grip = point.minus(middle) }
+}
+
+pub fn move(event: PointerEvent) {
+  if game.hand is none { return }
+  if edit @press is some(press) {
+    if press.id != event.id { return }
+    if in_pixels(event).minus(press.start).length() > drag_threshold { press.is_drag = true }
+    if not press.is_drag { return }
+  } else if event.touch {
+    return
+  }
+
+  aim(in_cells(event) else return)
+  if @press?.is_drag == true { @drag = dragged_to(event) }
+}
+
+pub fn release(event: PointerEvent) {
+  ended = @press else return
+  if ended.id != event.id { return }
+  @press = none
+  @drag = none
+  if not ended.is_drag and not ended.is_placing { return }
+
+  if in_cells(event)?.is_over(game.bag.room) == true {
+    game.let_go()
+  } else if ended.is_drag {
+    game.take_out()
+  }
+
+  game.put_back()
+}
+
+// The browser has taken over the touch, perhaps to scroll the cards.
+pub fn cancel(event: PointerEvent) {
+  if @press?.id != event.id { return }
+  @press = none
+  @drag = none
+  game.put_back()
+}
+
+// A right click turns the piece in hand. A long touch sends the same event, and does nothing.
+pub fn context_menu(event: PointerEvent) {
+  if game.hand is none { return }
+  event.prevent_default()
+  if not event.touch { game.turn() }
+}
+
+// Returns false for any button but the main one, and for a second finger.
+fn begin(event: PointerEvent, is_placing: Bool) -> Bool {
+  if event.button != 0 or (@press is some(press) and press.id != event.id) { return false }
+  @press = Press { id: event.id, start: in_pixels(event), is_placing }
+  @grip = Point { x: 0.0, y: 0.0 }
+  true
+}
+
+fn aim(point: Point) {
+  if point.is_over(game.bag.room) {
+    game.aim_at(point.minus(@grip))
+  } else if @press is none {
+    // The mouse is on its way to the buttons, so the piece waits where it came from.
+    game.aim_where_it_lies()
+    @grip = Point { x: 0.0, y: 0.0 }
+  } else {
+    game.aim_at(none)
+  }
+}
+
+fn dragged_to(event: PointerEvent) -> Drag? {
+  cell_size = (try page.rect("#pack .cells")).width / F64(game.bag.room.width)
+  Drag {
+    x: event.client_x - @grip.x * cell_size,
+    y: event.client_y - @grip.y * cell_size,
+    cell_size,
+  }
+}
+
+fn in_pixels(event: PointerEvent) -> Point { Point { x: event.client_x, y: event.client_y } }
+
+fn in_cells(event: PointerEvent) -> Point? {
+  cells = try page.rect("#pack .cells")
+  cell_size = cells.width / F64(game.bag.room.width)
+  Point { x: (event.client_x - cells.x) / cell_size, y: (event.client_y - cells.y) / cell_size }
+}

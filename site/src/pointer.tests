@@ -1,0 +1,127 @@
+import test_tabs { BrowserTab, css, open_tab, wait }
+import ./playing { card, drawn_at, news }
+
+with test_tabs
+
+const pack = css("#pack svg")
+
+fn click_at(tab: BrowserTab, x: F64, y: F64) {
+  grab(tab, x, y)
+  tab.pointer_up()
+}
+
+fn grab(tab: BrowserTab, x: F64, y: F64) {
+  tab.point_at(pack, x, y)
+  tab.pointer_down()
+}
+
+fn grab_card(tab: BrowserTab, item: Item) {
+  tab.hover(item.label)
+  tab.pointer_down()
+}
+
+fn release_at(tab: BrowserTab, x: F64, y: F64) {
+  tab.point_at(pack, x, y)
+  tab.pointer_up()
+}
+
+test "the first pack can be solved by clicking and dragging" {
+  tab = open_tab("/")
+  click_at(tab, 150, 150)
+  tab.click("rolled")
+  tab.click("Drop")
+  expect drawn_at(tab, :blanket) == (0, 2)
+
+  click_at(tab, 150, 150)
+  tab.click("Turn")
+  click_at(tab, 350, 100)
+  expect drawn_at(tab, :bottle) == (3, 0)
+
+  grab_card(tab, :crown)
+  release_at(tab, 150, -60)
+  expect drawn_at(tab, :crown) == (0, 0) and news(tab) == "You pack the crown."
+}
+
+test "a drag shows the loads that it would cause, and a key can turn the piece on the way" {
+  tab = open_tab("/")
+  grab(tab, 200, 50)
+  tab.point_at(pack, 50, 100)
+  tab.press("r")
+  expect tab.texts(css(".tag")) == ["0/14", "4/30", "0/3"]
+  tab.pointer_up()
+  expect drawn_at(tab, :bottle) == (0, 1)
+}
+
+test "a right click turns the piece in hand" {
+  tab = open_tab("/")
+  click_at(tab, 200, 50)
+  tab.point_at(pack, 350, 100)
+  tab.right_click(pack)
+  click_at(tab, 350, 100)
+  expect drawn_at(tab, :bottle) == (3, 1)
+}
+
+test "a piece goes back if there's no room, and comes out if it's dragged away" {
+  tab = open_tab("/")
+  grab(tab, 200, 350)
+  release_at(tab, 200, 50)
+  expect news(tab) == "There’s no room for the flail there." and drawn_at(tab, :flail) == (0, 3)
+
+  grab(tab, 200, 350)
+  release_at(tab, 700, 350)
+  expect drawn_at(tab, :flail) is none and drawn_at(tab, :blanket) == (1, 2)
+}
+
+test "a bottle is dragged into the boot, travels with it, and is pulled out by itself" {
+  tab = open_tab("/?pack=3")
+  grab(tab, 100, 150)
+  release_at(tab, 250, 100)
+  expect card(tab, :bottle) == "weighs 2 · bears 3, in the boot"
+
+  grab(tab, 50, 350)
+  release_at(tab, 700, 350)
+  grab(tab, 250, 350)
+  release_at(tab, 50, 350)
+  expect drawn_at(tab, :boot) == (0, 1) and tab.texts(css(".arrow")) == ["4"]
+
+  grab(tab, 50, 150)
+  release_at(tab, 300, 50)
+  expect drawn_at(tab, :boot) == (0, 1) and drawn_at(tab, :bottle) == (2, 3)
+}
+
+test "Escape in the middle of a drag leaves the pack as it was" {
+  tab = open_tab("/")
+  grab(tab, 200, 200)
+  tab.point_at(pack, 700, 200)
+  expect tab.count(css(".dragged")) == 1
+  tab.press("escape")
+  expect tab.count(css(".dragged")) == 0
+  tab.pointer_up()
+  expect drawn_at(tab, :blanket) == (1, 1)
+}
+
+test "an interrupted touch changes nothing, and a second finger is ignored" {
+  tab = open_tab("/")
+  tab.finger_down(pack, 200, 200)
+  tab.finger_move(pack, 100, 200)
+  expect drawn_at(tab, :blanket) == (0, 1)
+  tab.cancel_touch()
+  expect drawn_at(tab, :blanket) == (1, 1)
+
+  tab.finger_down(pack, 200, 200)
+  tab.finger_down(pack, 50, 350, finger: 2)
+  tab.finger_up(finger: 2)
+  tab.finger_move(pack, 300, 200)
+  tab.finger_up()
+  expect drawn_at(tab, :blanket) == (2, 1) and drawn_at(tab, :flail) == (0, 3)
+}
+
+test "a finger taps a card, a form and then the pack" {
+  tab = open_tab("/")
+  tab.tap("Tip out")
+  tab.tap("Crown")
+  tab.tap("unhinged")
+  tab.finger_down(pack, 200, 100)
+  tab.finger_up()
+  expect drawn_at(tab, :crown) == (0, 1) and card(tab, :crown) == "weighs 6 · bears 3, packed"
+}
