@@ -8,9 +8,12 @@
   --gold: #f5c33b;
   --alarm: #ff5343;
   --dusk: linear-gradient(#161a38, #3d3060 32%, #a5566a 56%, #f0a068 70%);
+  --font-size: 0.95rem;
   --font-heading: "Iowan Old Style", "Palatino Linotype", Palatino, Georgia, "Times New Roman", serif;
   --font-figures: "Helvetica Neue", Arial, sans-serif;
 }
+
+h2, h3 { font-family: var(--font-heading) }
 
 html, body { background: #1b2430 }
 

@@ -1,4 +1,5 @@
 import icons { Icon }
+import widgets/tooltips { Tooltips }
 import ./art/materials { Patterns }
 import ./art/scenery { Backdrop }
 import ./keys
@@ -25,5 +26,6 @@ view Page() {
       <Stage/>
     </main>
     <Dragged/>
+    <Tooltips/>
   </div>
 }

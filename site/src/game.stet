@@ -1,5 +1,6 @@
 // The pack that's being played, and every move that the player can make.
 import router
+import extra/undo { History }
 import ./bags { Bag }
 import ./hands { Hand, Point }
 import ./items { Form, Item }
@@ -15,6 +16,8 @@ pub var quest = Quest(@number)
 pub var bag = @quest.start
 pub var hand: Hand? = none
 
+var history = History<Bag>.new()
+
 // A sentence about what has just happened.
 pub var news = ""
 
@@ -25,6 +28,9 @@ var poses = Map<Item, Piece>()
 pub live preview: Bag? = @hand?.dropped_into(@bag)
 pub live held: Item? = @hand?.piece.item()
 pub live overloaded = Loads(@bag).crushed()
+pub live is_solved = @overloaded.is_empty() and @quest.deal.items().all(item => @bag.has(item))
+pub live can_undo = @history.can_undo()
+pub live can_redo = @history.can_redo()
 
 task follow_address {
   restart on @number
@@ -38,6 +44,7 @@ fn open(wanted: Number) {
   @hand = none
   @news = ""
   @poses = Map()
+  @history.clear()
 }
 
 // The item as it's shaped now, whether it's in the hand, in the bag or on the ground.
@@ -97,8 +104,24 @@ pub fn take_out() {
 
 pub fn tip_out() { change(Bag(@bag.room), "You tip everything out.") }
 
+pub fn take_hint() {
+  hint = @quest.deal.hint(@bag) else return
+  change(hint.bag, words.packed(hint.piece.item(), @bag, hint.bag))
+}
+
+pub fn step_back() {
+  put_back()
+  if @history.undo(edit @bag) { @news = "Undone." }
+}
+
+pub fn step_forward() {
+  put_back()
+  if @history.redo(edit @bag) { @news = "Redone." }
+}
+
 fn change(take after: Bag, take sentence: Text) {
   put_back()
+  if Set.of(after.pieces) != Set.of(@bag.pieces) { @history.record(@bag) }
   @bag = after
   @news = sentence
 }

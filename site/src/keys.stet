@@ -3,7 +3,7 @@ import widgets/shortcuts { Command }
 import ./game
 import ./items { Item }
 
-pub type Key = left | right | up | down | turn | reshape | take_out | put_back
+pub type Key = left | right | up | down | turn | reshape | take_out | put_back | undo | redo
 
 pub const commands: List<Command<Key>> = [
   Command { id: Key.turn, label: "Turn it", keys: "r" },
@@ -14,26 +14,31 @@ pub const commands: List<Command<Key>> = [
   Command { id: Key.down, label: "Move it down", keys: "down" },
   Command { id: Key.take_out, label: "Take it out", keys: "backspace" },
   Command { id: Key.put_back, label: "Put it back", keys: "escape" },
+  Command { id: Key.undo, label: "Undo", keys: "mod+z" },
+  Command { id: Key.redo, label: "Redo", keys: "mod+shift+z" },
 ]
 
 var listener = shortcuts.Listener()
 
 pub fn press(event: KeyEvent) {
   // With an empty hand, the arrow keys are left to scroll the page.
-  piece = game.hand?.piece else return
-  key = @listener.press(event, commands) else return
+  held = game.held
+  usable = commands.filter(command => held is not none or command.id is :undo | :redo)
+  key = @listener.press(event, usable) else return
   match key {
     :left => move(-1, 0)
     :right => move(1, 0)
     :up => move(0, -1)
     :down => move(0, 1)
     :turn => game.turn()
-    :reshape => game.reshape(piece.form.next())
+    :reshape => if game.hand is some(hand) { game.reshape(hand.piece.form.next()) }
     :take_out => game.take_out()
     :put_back => game.put_back()
+    :undo => game.step_back()
+    :redo => game.step_forward()
   }
 
-  return_focus(piece.item())
+  if held is some(item) { return_focus(item) }
 }
 
 pub fn pick_up(item: Item) {

@@ -64,7 +64,8 @@ pub fn Loads.crushed(self) -> List<Item> { @borne.keys().filter(item => @crushes
 
 // The bag's pieces in an order that they could be packed in, each after all that it rests on.
 pub fn bottom_up(bag: Bag) -> List<Piece> {
-  top_down(standings(bag)).map(standing => standing.piece).reversed()
+  highest_first = standings(bag).sorted_by(standing => standing.piece.at.y)
+  top_down(highest_first).map(standing => standing.piece).reversed()
 }
 
 fn standings(bag: Bag) -> List<Standing> {

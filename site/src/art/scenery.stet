@@ -9,13 +9,13 @@ pub view Backdrop() {
     aria-hidden="true"
   >
     <Stars width={1600} height={430}/>
-    <Moon x={790} y={130}/>
+    <Moon x={770} y={110}/>
     <path
       d="M0 520l130 -70l120 60l190 -130l170 130l160 -60l110 70l220 -150l200 140l140 -60l160 90V900H0z"
       fill="#55406a"
     />
     <path
-      d="M34 600V470h12v12h12v-12h12v40h22V420l22 -52l22 52v100h16v-22h12v10h12v-10h12V600z"
+      d="M1250 600V470h12v12h12v-12h12v40h22V420l22 -52l22 52v100h16v-22h12v10h12v-10h12V600z"
       fill="#332c50"
     />
     <path d="M0 570q160 -20 380 50t520 -10t700 20V900H0z" fill="#332c50"/>

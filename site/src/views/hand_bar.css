@@ -16,6 +16,7 @@
 
 p { margin: 0; text-align: center; line-height: 1.8 }
 .keys { display: block; color: #cdbfa6 }
+kbd { border-color: #fff6; color: var(--paper) }
 .forms { display: flex; flex: 1; gap: 0.3rem; min-width: 0 }
 
 .form {

@@ -21,6 +21,8 @@
 h2 { margin: 0.1rem 0 0.25rem; color: inherit; font-size: 1.8rem }
 .advice { margin: 0 0 0.6rem; line-height: 1.4 }
 .actions { display: flex; flex-wrap: wrap; gap: 0.4rem; margin-top: 0.8rem }
+.actions button { border: 1px solid #c7a769; background: #fffaf0; color: var(--ink) }
+.actions button:hover:enabled { background: #ffe9ad }
 
 @media (max-width: 56rem) {
   .panel { display: contents }
@@ -29,5 +31,7 @@ h2 { margin: 0.1rem 0 0.25rem; color: inherit; font-size: 1.8rem }
   h2 { font-size: 1.25rem }
   .advice { margin: 0; font-size: 0.82rem; line-height: 1.3 }
   .packing { grid-area: packing; padding: 0.4rem 0.5rem 0.5rem; border-radius: 1rem; background: var(--paper) }
-  .actions { margin-top: 0.3rem }
+  .actions { gap: 0.25rem; margin-top: 0.3rem }
+  .actions button:not(.icon) { padding-inline: 0.55rem }
+  .actions button:not(.icon) :global(svg) { display: none }
 }

@@ -29,8 +29,33 @@ view Brief() {
 
 view Actions() {
   <div class="actions">
+    <button
+      class="icon"
+      aria-label="Undo"
+      data-tip="Undo"
+      disabled={not game.can_undo}
+      on.click={game.step_back()}
+    >
+      <Icon name={icons.undo_2}/>
+    </button>
+    <button
+      class="icon"
+      aria-label="Redo"
+      data-tip="Redo"
+      disabled={not game.can_redo}
+      on.click={game.step_forward()}
+    >
+      <Icon name={icons.redo_2}/>
+    </button>
     <button disabled={game.bag.pieces.is_empty()} on.click={game.tip_out()}>
       <Icon name={icons.package_open}/>"Tip out"
+    </button>
+    <button
+      data-tip="Puts one thing in its place, and takes out what’s in the way"
+      disabled={game.is_solved}
+      on.click={game.take_hint()}
+    >
+      <Icon name={icons.lightbulb}/>"Hint"
     </button>
   </div>
 }
