@@ -17,6 +17,17 @@ h2, h3 { font-family: var(--font-heading) }
 
 html, body { background: #1b2430 }
 
+dialog { border: none; background: var(--paper); color: var(--ink) }
+dialog::backdrop { background: #0d0c1ac0 }
+
+:is(dialog, .panel) :is(button, .button):not(.primary, .plain) {
+  border: 1px solid #c7a769;
+  background: #fffaf0;
+  color: var(--ink);
+
+  &:hover:not(:disabled) { background: #ffe9ad }
+}
+
 .page {
   isolation: isolate;
   display: grid;

@@ -2,6 +2,8 @@ import icons { Icon }
 import widgets/tooltips { Tooltips }
 import ./art/materials { Patterns }
 import ./art/scenery { Backdrop }
+import ./game
+import ./views/homecoming { Homecoming }
 import ./keys
 import ./pointer
 import ./views/panel { Panel }
@@ -26,6 +28,7 @@ view Page() {
       <Stage/>
     </main>
     <Dragged/>
+    if game.has_set_off { <Homecoming/> }
     <Tooltips/>
   </div>
 }

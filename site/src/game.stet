@@ -5,6 +5,7 @@ import ./bags { Bag }
 import ./hands { Hand, Point }
 import ./items { Form, Item }
 import ./loads { Loads }
+import ./outcomes
 import ./pieces { Piece }
 import ./quests { Number, Quest }
 import ./shapes { Cell }
@@ -16,6 +17,8 @@ pub var quest = Quest(@number)
 pub var bag = @quest.start
 pub var hand: Hand? = none
 
+pub var has_set_off = false
+var had_hint = false
 var history = History<Bag>.new()
 
 // A sentence about what has just happened.
@@ -28,7 +31,9 @@ var poses = Map<Item, Piece>()
 pub live preview: Bag? = @hand?.dropped_into(@bag)
 pub live held: Item? = @hand?.piece.item()
 pub live overloaded = Loads(@bag).crushed()
-pub live is_solved = @overloaded.is_empty() and @quest.deal.items().all(item => @bag.has(item))
+pub live fates = outcomes.after_walk(@quest.deal.items(), @bag)
+pub live ending = outcomes.ending(@fates, @had_hint)
+pub live is_solved = @fates.all(outcome => outcome.fate == :intact)
 pub live can_undo = @history.can_undo()
 pub live can_redo = @history.can_redo()
 
@@ -40,11 +45,17 @@ task follow_address {
 
 fn open(wanted: Number) {
   @quest = Quest(wanted)
+  start_over()
+}
+
+pub fn start_over() {
   @bag = @quest.start
   @hand = none
   @news = ""
   @poses = Map()
   @history.clear()
+  @had_hint = false
+  @has_set_off = false
 }
 
 // The item as it's shaped now, whether it's in the hand, in the bag or on the ground.
@@ -106,6 +117,7 @@ pub fn tip_out() { change(Bag(@bag.room), "You tip everything out.") }
 
 pub fn take_hint() {
   hint = @quest.deal.hint(@bag) else return
+  @had_hint = true
   change(hint.bag, words.packed(hint.piece.item(), @bag, hint.bag))
 }
 
@@ -118,6 +130,13 @@ pub fn step_forward() {
   put_back()
   if @history.redo(edit @bag) { @news = "Redone." }
 }
+
+pub fn set_off() {
+  put_back()
+  @has_set_off = true
+}
+
+pub fn come_back() { @has_set_off = false }
 
 fn change(take after: Bag, take sentence: Text) {
   put_back()

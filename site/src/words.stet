@@ -28,3 +28,28 @@ pub fn packed(item: Item, before: Bag, after: Bag) -> Text {
 
 expect listed([:eggs]) == "the eggs"
 expect listed([:eggs, :map, :hat]) == "the eggs, the map and the hat"
+
+// What has become of an item that was crushed.
+pub table ruin(item: Item) -> Str {
+  :crown     => "Bent flat"
+  :mail      => "Links burst"
+  :pot       => "Now a pan"
+  :rope      => "Frayed through"
+  :cloak     => "In tatters"
+  :blanket   => "Pressed to felt"
+  :boot      => "Now a sandal"
+  :hat       => "Pointless"
+  :flail     => "Snapped"
+  :sausages  => "Pâté"
+  :map       => "All flatlands"
+  :gold      => "Gold leaf"
+  :books     => "Abridged"
+  :cheese    => "Spreadable"
+  :bread     => "Crumbs"
+  :ingot     => "Foil"
+  :lantern   => "Lights out"
+  :bottle    => "Shattered"
+  :sock      => "Past darning"
+  :toadstool => "Soup"
+  :eggs      => "Scrambled"
+}

@@ -21,8 +21,13 @@
 h2 { margin: 0.1rem 0 0.25rem; color: inherit; font-size: 1.8rem }
 .advice { margin: 0 0 0.6rem; line-height: 1.4 }
 .actions { display: flex; flex-wrap: wrap; gap: 0.4rem; margin-top: 0.8rem }
-.actions button { border: 1px solid #c7a769; background: #fffaf0; color: var(--ink) }
-.actions button:hover:enabled { background: #ffe9ad }
+.walk { flex: 1; font-weight: 700; white-space: nowrap }
+.walk.ready { background: #3c6a33; animation: beckon 1.4s ease-out infinite }
+
+@keyframes beckon {
+  from { box-shadow: 0 0 0 0 #3c6a33aa }
+  to { box-shadow: 0 0 0 0.7rem #3c6a3300 }
+}
 
 @media (max-width: 56rem) {
   .panel { display: contents }

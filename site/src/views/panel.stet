@@ -57,5 +57,8 @@ view Actions() {
     >
       <Icon name={icons.lightbulb}/>"Hint"
     </button>
+    <button class="walk primary" class.ready={game.is_solved} on.click={game.set_off()}>
+      <Icon name={icons.footprints}/>"Walk home"
+    </button>
   </div>
 }

@@ -1,0 +1,62 @@
+import test_tabs { BrowserTab, css, open_tab, wait }
+import ../playing { drawn_at, handle, solve_first_pack }
+
+with test_tabs
+
+fn walk_home(tab: BrowserTab) -> Text {
+  tab.click("Walk home")
+  tab.click("Hurry")
+  "{tab.texts(css(".verdict h2")).join("")}: {tab.name_of(css(".verdict .rating"))}"
+}
+
+test "the walk ends by showing what became of each thing, and why" {
+  tab = open_tab("/?pack=2")
+  tab.click("Walk home")
+  expect tab.is_visible("Was that a crunch?") and tab.count(css(".fate")) == 0
+  wait(walk_time)
+  expect tab.is_visible("Home, without the crown")
+  expect tab.texts(css(".unpacked strong")) == ["Crown", "Gold", "Bread", "Ingot", "Eggs"]
+  expect tab.texts(css(".fate")) == ["Left behind", "Intact", "Crumbs", "Intact", "Scrambled"]
+  expect tab.texts(css(".unpacked small"))
+    == ["load 0, limit 40", "load 8, limit 2", "load 0, limit 50", "load 9, limit 0"]
+}
+
+test "a perfect pack earns three stars, and leads to the next" {
+  tab = open_tab("/")
+  solve_first_pack(tab)
+  expect walk_home(tab) == "Everything is home: 3 of 3 stars"
+  expect tab.count(css(".worn-crown")) == 1
+  tab.click("Next pack")
+  expect tab.texts(css("h2")) == ["The Griffin’s Roost"] and tab.is_disabled("Undo")
+}
+
+test "the crown alone earns one star, and none if it's crushed" {
+  tab = open_tab("/")
+  tab.click("Tip out")
+  handle(tab, :crown, "enter")
+  expect walk_home(tab) == "The crown is home, at a price: 1 of 3 stars"
+  tab.click("Back to the pack")
+  handle(tab, :flail, "enter")
+  expect walk_home(tab) == "The crown didn’t make it: 0 of 3 stars"
+  expect tab.count(css(".worn-crown")) == 0
+}
+
+test "a hint costs the third star even if it's undone, until the pack is started over" {
+  tab = open_tab("/")
+  tab.click("Hint")
+  tab.click("Undo")
+  solve_first_pack(tab)
+  expect walk_home(tab) == "Everything is home: 2 of 3 stars"
+  tab.click("Start over")
+  solve_first_pack(tab)
+  expect walk_home(tab) == "Everything is home: 3 of 3 stars"
+}
+
+test "what's only previewed isn't carried home, and the pack can't be changed on the road" {
+  tab = open_tab("/")
+  tab.click("Tip out")
+  handle(tab, :crown, "right")
+  expect walk_home(tab) == "Home, without the crown: 0 of 3 stars"
+  tab.press("ctrl+z")
+  expect tab.count(css(".fate", text: "Left behind")) == 4
+}
