@@ -46,17 +46,6 @@ dialog::backdrop { background: #0d0c1ac0 }
   background: var(--dusk);
 }
 
-.masthead { display: flex; gap: 0.25rem; align-items: center; background: none }
-
-.masthead h1 {
-  display: flex;
-  gap: 0.5rem;
-  align-items: center;
-  margin: 0 auto 0 0;
-  color: var(--gold);
-  font-size: clamp(1.05rem, 4.6vw, 1.8rem);
-}
-
 .camp { display: grid; grid-template: "stage panel" / minmax(0, 1fr) minmax(27rem, 46%); gap: 2rem }
 
 @media (max-width: 56rem) {

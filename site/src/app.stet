@@ -1,5 +1,5 @@
-import icons { Icon }
 import widgets/tooltips { Tooltips }
+import ./views/masthead { Masthead }
 import ./art/materials { Patterns }
 import ./art/scenery { Backdrop }
 import ./game
@@ -20,9 +20,7 @@ view Page() {
   >
     <Patterns/>
     <Backdrop/>
-    <header class="masthead dark">
-      <h1><Icon name={icons.crown}/>"Room for the Crown"</h1>
-    </header>
+    <Masthead/>
     <main class="camp">
       <Panel/>
       <Stage/>

@@ -94,6 +94,8 @@ pub fn Bag.stuffing(self, item: Item, holder: Item) -> Bag? {
 pub fn Bag.without(take self, item: Item) -> Bag { settled(@room, lifting(@pieces, item)) }
 
 fn fits(room: Room, others: [Piece], piece: Piece) -> Bool {
+  // The corner is tested first, since a saved one may be too far away to work out the cells from.
+  if not room.has(piece.at) { return false }
   piece.fits_contents() and room.encloses(piece) and not others.any(other => other.overlaps(piece))
 }
 

@@ -1,5 +1,6 @@
 // The pack that's being played, and every move that the player can make.
 import router
+import storage
 import extra/undo { History }
 import ./bags { Bag }
 import ./hands { Hand, Point }
@@ -7,13 +8,17 @@ import ./items { Form, Item }
 import ./loads { Loads }
 import ./outcomes
 import ./pieces { Piece }
+import ./progress { Attempt, Progress }
 import ./quests { Number, Quest }
 import ./shapes { Cell }
 import ./words
 
-live number: Number = Number.of(router.query("pack")?.to_int() else 1) else 1
+live saved = storage.slot("progress", Progress {})
+pub live progress = @saved.value
 
-pub var quest = Quest(@number)
+live number_in_address: Number? = Number.of(router.query("pack")?.to_int() else 0)
+
+pub var quest = Quest(@number_in_address else @progress.latest)
 pub var bag = @quest.start
 pub var hand: Hand? = none
 
@@ -37,18 +42,38 @@ pub live is_solved = @fates.all(outcome => outcome.fate == :intact)
 pub live can_undo = @history.can_undo()
 pub live can_redo = @history.can_redo()
 
+// The address always names the pack, so that it can be shared.
 task follow_address {
-  restart on @number
+  restart on @number_in_address
 
-  if @quest.number != @number { open(@number) }
+  match @number_in_address {
+    some(number) => open(number)
+    none => router.replace("?pack={@quest.number}")
+  }
 }
 
-fn open(wanted: Number) {
-  @quest = Quest(wanted)
-  start_over()
+fn open(number: Number) {
+  if number != @quest.number { @quest = Quest(number) }
+  reset()
+  if @progress.attempts.get(number) is some(attempt) and attempt.bag_for(@quest) is some(left) {
+    @bag = left
+    @had_hint = attempt.had_hint
+  }
+
+  @saved.change(it => it.latest = number)
+}
+
+fn save() {
+  (number, attempt) = (@quest.number, Attempt { pieces: @bag.pieces, had_hint: @had_hint })
+  @saved.change(it => it.attempts[number] = attempt)
 }
 
 pub fn start_over() {
+  reset()
+  save()
+}
+
+fn reset() {
   @bag = @quest.start
   @hand = none
   @news = ""
@@ -124,16 +149,20 @@ pub fn take_hint() {
 pub fn step_back() {
   put_back()
   if @history.undo(edit @bag) { @news = "Undone." }
+  save()
 }
 
 pub fn step_forward() {
   put_back()
   if @history.redo(edit @bag) { @news = "Redone." }
+  save()
 }
 
 pub fn set_off() {
   put_back()
   @has_set_off = true
+  (number, stars) = (@quest.number, @ending.stars)
+  @saved.change(it => it.award(number, stars))
 }
 
 pub fn come_back() { @has_set_off = false }
@@ -143,4 +172,5 @@ fn change(take after: Bag, take sentence: Text) {
   if Set.of(after.pieces) != Set.of(@bag.pieces) { @history.record(@bag) }
   @bag = after
   @news = sentence
+  save()
 }

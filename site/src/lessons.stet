@@ -7,7 +7,7 @@ import ./shapes { Cell, Turns }
 
 pub type Lesson { pub advice: Text, as_found: List<Piece>, solved: List<Piece> }
 
-const room = Room { width: 4, height: 4 }
+pub const room = Room { width: 4, height: 4 }
 
 pub const all: List<Lesson> = [
   Lesson {

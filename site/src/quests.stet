@@ -47,6 +47,10 @@ pub fn advice(number: Number) -> Text {
     else "You packed in a hurry, and left out the crown. Find room for everything, and crush nothing."
 }
 
+pub fn room(number: Number) -> Room {
+  if number <= lessons.all.size { lessons.room } else { recipe(number).room }
+}
+
 // The bags grow over the first twelve packs, and then go round their larger sizes.
 fn recipe(number: Number) -> Recipe {
   (width, height, spare) = match (if number <= 12 { number } else { 6 + (number - 13) % 7 }) {

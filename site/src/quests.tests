@@ -6,7 +6,7 @@ test "every pack starts without its crown, and a player's moves can bring it all
     quest = Quest(number)
     wanted = quest.deal.items()
     var bag = quest.start
-    expect bag.room == quest.deal.solution.room
+    expect bag.room == quest.deal.solution.room and bag.room == room(number)
     expect not bag.has(:crown) and bag.items().all(item => wanted.has(item))
 
     for _ in wanted { bag = quest.deal.hint(bag)?.bag else bag }

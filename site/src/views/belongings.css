@@ -38,17 +38,18 @@ strong { margin-top: 0.25rem; font-family: var(--font-heading); font-size: 1rem 
 .figures { font-size: 0.76rem; white-space: nowrap }
 .figures b { font-size: 0.88rem }
 
-.place {
+.place, .hollow {
   position: absolute;
   top: -0.6rem;
-  left: 0.4rem;
-  padding: 0.05rem 0.45rem;
+  left: 0.25rem;
+  padding: 0.05rem 0.35rem;
   border-radius: 1rem;
   background: var(--gold);
   font-size: 0.72rem;
   font-weight: 700;
 }
 
+.hollow { right: 0.25rem; left: auto; background: #3d3060; color: white }
 .packed .place { background: #4c7343; color: white }
 .overloaded .place { background: #c8281e; color: white }
 

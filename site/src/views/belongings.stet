@@ -34,6 +34,7 @@ view Card(item: Item) {
       "weighs " <b>{@piece.weight()}</b> " · bears " <b>{item.limit}</b>
     </span>
     <span id="place-{item.name}" class="place">{whereabouts(item)}</span>
+    if @piece.form.is_hollow() and @piece.inside is none { <span class="hollow">"hollow"</span> }
   </button>
 }
 

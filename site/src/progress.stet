@@ -1,0 +1,37 @@
+// What's remembered between visits.
+import json { Json }
+import ./bags { Bag }
+import ./outcomes { Stars }
+import ./pieces { Piece }
+import ./quests { Number, Quest }
+
+// A pack as it was left.
+pub data Attempt { pieces: List<Piece>, had_hint: Bool }
+
+pub data Progress {
+  latest: Number = 1,
+  attempts: Map<Int, Attempt> = Map(),
+  best_stars: Map<Int, Stars> = Map(),
+}
+
+Progress is Json
+
+// Returns none if what was saved isn't a packing of this quest's things in this quest's bag.
+pub fn Attempt.bag_for(self, quest: Quest) -> Bag? {
+  claim if result is some(bag) {
+    every item in bag.items() { quest.deal.solution.has(item) }
+  }
+
+  bag = try Bag.holding(quest.start.room, @pieces)
+  if bag.items().all(item => quest.deal.solution.has(item)) { bag } else { none }
+}
+
+pub fn Progress.stars(self, number: Int) -> Stars { @best_stars.get(number) else 0 }
+
+pub fn Progress.award(edit self, number: Number, stars: Stars) {
+  // A worse walk never costs a star.
+  claim @stars(number) == max(stars, old @stars(number))
+  claim every other: Int { other == number or @stars(other) == (old self).stars(other) }
+
+  if stars > @stars(number) { @best_stars[number] = stars }
+}

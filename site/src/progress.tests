@@ -1,0 +1,55 @@
+import test_tabs { css, open_blank_tab, open_tab }
+import ./fixtures { piece }
+import ./playing { drawn_at, handle, solve_first_pack }
+
+test "a saved bag is refused if it overlaps, repeats an item, or has what wasn't dealt" {
+  pieces: List<Piece> = each(
+    [piece(:boot_open, 0, 1), piece(:bottle_lying, 0, 3)],
+    [piece(:boot_open, 0, 1, inside: :bottle), piece(:bottle_lying, 2, 3)],
+    [piece(:boot_open, 0, 1, inside: :crown), piece(:bottle_lying, 2, 3)],
+    [piece(:boot_open, 0, 1), piece(:eggs_lying, 2, 3)],
+    [piece(:boot_open, 0, 1), piece(:bottle_lying, Int.max_value(), 3)],
+  )
+  expect Attempt { pieces, had_hint: false }.bag_for(Quest(3)) is none
+}
+
+test "a later visit goes on with the same pack, as it was left" with test_tabs {
+  tab = open_tab("/?pack=3")
+  handle(tab, :bottle, "right enter")
+  tab.click("Tip out")
+  tab.click("Undo")
+  tab.visit("/")
+  expect tab.address() == "/?pack=3" and tab.is_visible("in the boot")
+}
+
+test "a reload doesn't forget a hint" with test_tabs {
+  tab = open_tab("/")
+  for _ in 0..3 { tab.click("Hint") }
+  tab.reload()
+  tab.click("Walk home")
+  tab.click("Hurry")
+  expect tab.name_of(css(".verdict .rating")) == "2 of 3 stars"
+}
+
+test "two tabs keep each other's packs and stars" with test_tabs {
+  (first, second) = (open_tab("/?pack=1"), open_tab("/?pack=2"))
+  solve_first_pack(first)
+  for _ in 0..4 { second.click("Hint") }
+  for tab in [first, second] { tab.click("Walk home") }
+
+  second.reload()
+  expect second.texts(css(".total")) == ["5 stars"]
+  second.click("Packs")
+  expect second.name_of(css("a[href='?pack=2'] .rating")) == "2 of 3 stars"
+  second.click(css("a[href='?pack=1']"))
+  expect drawn_at(second, :crown) == (0, 0)
+  second.back()
+  expect second.texts(css(".tally")) == ["5 of 5 packed"]
+}
+
+test "nonsense in the address or in storage leads to the first pack" with test_tabs {
+  tab = open_blank_tab()
+  tab.store(:local, "progress", "[nonsense")
+  tab.visit("/?pack={each("0", "501", "crown")}")
+  expect tab.address() == "/?pack=1" and tab.texts(css(".tally")) == ["3 of 4 packed"]
+}

@@ -1,0 +1,27 @@
+// The title, and the buttons beside it.
+import icons { Icon }
+import ../game
+import ./trail { Trail }
+
+pub view Masthead() {
+  var shows_trail = false
+  live stars = game.progress.best_stars.values().sum()
+
+  <header class="masthead dark">
+    <h1><Icon name={icons.crown}/>"Room for the Crown"</h1>
+    if @stars > 0 {
+      <span class="total wide-only">{@stars.with_noun("star", "stars")}</span>
+    }
+    <button
+      class="ghost"
+      aria-label="Packs"
+      on.click={
+        game.put_back()
+        @shows_trail = true
+      }
+    >
+      <Icon name={icons.map}/><span class="wide-only">"Packs"</span>
+    </button>
+  </header>
+  if @shows_trail { <Trail on.close={@shows_trail = false}/> }
+}
