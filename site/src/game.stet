@@ -11,6 +11,7 @@ import ./pieces { Piece }
 import ./progress { Attempt, Progress }
 import ./quests { Number, Quest }
 import ./shapes { Cell }
+import ./sounds
 import ./words
 
 live saved = storage.slot("progress", Progress {})
@@ -130,6 +131,7 @@ pub fn let_go() {
     change(after, words.packed(item, @bag, after))
   } else {
     @news = "There’s no room for the {item.noun()} there."
+    sounds.play(:refusal)
   }
 }
 
@@ -172,5 +174,6 @@ fn change(take after: Bag, take sentence: Text) {
   if Set.of(after.pieces) != Set.of(@bag.pieces) { @history.record(@bag) }
   @bag = after
   @news = sentence
+  sounds.play(if @overloaded.is_empty() { :thud } else { :creak })
   save()
 }

@@ -5,6 +5,7 @@ import ../game
 import ../outcomes { Outcome }
 import ../pieces { Piece }
 import ../quests
+import ../sounds
 import ../words
 import ./backpack { Backpack }
 import ./rating { Rating }
@@ -18,6 +19,12 @@ pub view Homecoming() {
   task walk {
     await sleep(walk_time)
     @is_home = true
+  }
+
+  task arrive {
+    run while @is_home
+
+    sounds.play(if game.is_solved { :fanfare } else { :lament })
   }
 
   <Dialog class="homecoming" aria-label="The walk home" on.close={game.come_back()}>

@@ -1,6 +1,7 @@
 // The title, and the buttons beside it.
 import icons { Icon }
 import ../game
+import ../sounds
 import ./trail { Trail }
 
 pub view Masthead() {
@@ -21,6 +22,15 @@ pub view Masthead() {
       }
     >
       <Icon name={icons.map}/><span class="wide-only">"Packs"</span>
+    </button>
+    <button
+      class="ghost icon"
+      aria-label="Mute"
+      data-tip="Mute"
+      aria-pressed={sounds.is_muted}
+      on.click={sounds.toggle()}
+    >
+      <Icon name={if sounds.is_muted { icons.volume_x } else { icons.volume_2 }}/>
     </button>
   </header>
   if @shows_trail { <Trail on.close={@shows_trail = false}/> }
