@@ -2,10 +2,12 @@
 import icons { Icon }
 import ../game
 import ../sounds
+import ./help { Help }
 import ./trail { Trail }
 
 pub view Masthead() {
   var shows_trail = false
+  var shows_help = false
   live stars = game.progress.best_stars.values().sum()
 
   <header class="masthead dark">
@@ -24,6 +26,16 @@ pub view Masthead() {
       <Icon name={icons.map}/><span class="wide-only">"Packs"</span>
     </button>
     <button
+      class="ghost"
+      aria-label="How to play"
+      on.click={
+        game.put_back()
+        @shows_help = true
+      }
+    >
+      <Icon name={icons.book_open}/><span class="wide-only">"How to play"</span>
+    </button>
+    <button
       class="ghost icon"
       aria-label="Mute"
       data-tip="Mute"
@@ -33,5 +45,6 @@ pub view Masthead() {
       <Icon name={if sounds.is_muted { icons.volume_x } else { icons.volume_2 }}/>
     </button>
   </header>
+  if @shows_help { <Help on.close={@shows_help = false}/> }
   if @shows_trail { <Trail on.close={@shows_trail = false}/> }
 }

@@ -16,3 +16,11 @@ test "the list of packs grows as far as the last one" {
   tab.click("Show more")
   expect tab.count(css(".trail li")) == 500 and tab.is_disabled("Show more")
 }
+
+test "the help lists the keys, and Escape closes it" {
+  tab = open_tab("/")
+  tab.click("How to play")
+  expect tab.is_visible("Change its form")
+  tab.press("escape")
+  expect not tab.is_visible("Change its form")
+}
