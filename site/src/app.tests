@@ -1,4 +1,5 @@
-import test_tabs { css, open_tab }
+import test_tabs { css, open_blank_tab, open_tab }
+import ./playing { drawn_at, handle }
 
 with test_tabs
 
@@ -9,4 +10,36 @@ test "the pack shows each load, each limit, and what's passed down" {
   expect tab.texts(css(".tag")) == ["0/40", "8/2", "0/50", "9/0"]
   expect tab.texts(css(".tag.overloaded")) == ["8/2", "9/0"]
   expect tab.texts(css(".arrow")) == ["8", "9", "10", "6"]
+}
+
+test "the largest pack fits a phone, and a card can be dragged up into it" {
+  tab = open_blank_tab()
+  tab.add_touch_screen()
+  tab.resize(360, 740)
+  tab.visit("/?pack=12")
+  expect not tab.overflows_horizontally(css("html"))
+
+  tab.tap("Tip out")
+  tab.finger_down("Crown", 50, 30)
+  tab.finger_move(css("#pack svg"), 150, 300)
+  tab.finger_up()
+  expect drawn_at(tab, :crown) == (0, 4)
+}
+
+test "a turned piece's tile and picture are drawn turned" {
+  tab = open_tab("/")
+  tab.click("Tip out")
+  handle(tab, :crown, "r enter")
+  cell_size = tab.bounding_box(css("#pack .cells")).width / 4.0
+  tile = tab.bounding_box(css("#pack .tile"))
+  expect ((tile.width / cell_size).round(), (tile.height / cell_size).round()) == (2.0, 3.0)
+
+  art = tab.bounding_box(css("#pack .art"))
+  expect tile.x < art.x and art.x + art.width < tile.x + tile.width
+  expect tile.y < art.y and art.y + art.height < tile.y + tile.height
+}
+
+test "the page survives random use" {
+  set_time_limit(120s)
+  open_tab("/?pack={each(3, 12)}").run_random_steps(60)
 }

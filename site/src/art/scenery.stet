@@ -9,7 +9,7 @@ pub view Backdrop() {
     aria-hidden="true"
   >
     <Stars width={1600} height={430}/>
-    <Moon x={1060} y={62}/>
+    <Moon x={1120} y={175}/>
     <path
       d="M0 520l130 -70l120 60l190 -130l170 130l160 -60l110 70l220 -150l200 140l140 -60l160 90V900H0z"
       fill="#55406a"

@@ -25,3 +25,13 @@ text { font: 700 16px var(--font-figures); text-anchor: middle; fill: var(--ink)
 .arrow path { fill: #1d2440; stroke: #b9cdf5; stroke-width: 2; stroke-linejoin: round }
 .arrow text { fill: white }
 .arrow .long { font-size: 14px }
+
+/* On a phone there's room to read just one figure in a cell, so the arrows go without theirs. */
+@media (max-width: 30rem) {
+  .tag { scale: 1.5; transform-origin: 0 16px }
+  .arrow path { scale: 0.7 }
+  .arrow text { display: none }
+}
+
+.piece.overloaded :global(.tile) { animation: strain 0.8s ease-in-out infinite alternate }
+@keyframes strain { to { fill: #b3261c } }

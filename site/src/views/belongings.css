@@ -56,5 +56,6 @@ strong { margin-top: 0.25rem; font-family: var(--font-heading); font-size: 1rem 
 /* On a phone the cards are one row. A sideways swipe scrolls it, and an upward one lifts a card. */
 @media (max-width: 56rem) {
   .belongings { grid: none / auto-flow 7.6rem; overflow-x: auto }
-  .belonging { --portrait-height: 2.9rem; touch-action: pan-x }
+  li:has(.packed) { order: 1 }
+  .belonging { --portrait-height: 2.5rem; touch-action: pan-x }
 }

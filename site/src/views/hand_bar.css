@@ -43,7 +43,8 @@ kbd { border-color: #fff6; color: var(--paper) }
 }
 
 @media (max-width: 26rem) {
-  .hand-bar { gap: 0.3rem; padding: 0.3rem }
+  .hand-bar { gap: 0.3rem; height: 5.6rem; padding: 0.2rem 0.3rem }
+  p { line-height: 1.4 }
   .form { font-size: 0.68rem }
   .moves button { gap: 0.2rem; padding-inline: 0.35rem; font-size: 0.8rem }
 }

@@ -3,6 +3,7 @@
 .report { margin: 0; padding: 0.75rem 1rem 0; text-align: center }
 
 .verdict { --star-size: 1.7rem; display: grid; gap: 0.15rem; place-content: center; min-height: 6.2rem }
+.hurry { justify-self: center }
 h2 { margin: 0; font-size: clamp(1.3rem, 5vw, 1.9rem) }
 p { margin: 0; font-style: italic }
 
@@ -39,6 +40,13 @@ small { color: inherit; font-size: 0.72rem }
   flex-wrap: wrap;
   gap: 0.4rem;
   justify-content: center;
+  min-height: 3.6rem;
   padding: 0.75rem 0;
   background: var(--paper);
+}
+
+@media (max-width: 30rem) {
+  .report { padding: 0 0.4rem }
+  .unpacked { width: 31.5% }
+  .choices > * { padding-inline: 0.6rem; font-size: 0.9rem }
 }

@@ -48,17 +48,16 @@ pub view Homecoming() {
               "Was that a crunch?"
             }
           </p>
+          // This is far from where the choices appear, so that a late click can't start the pack
+          // over.
+          <button class="hurry small" on.click={@is_home = true}>"Hurry"</button>
         }
       </div>
       <ul>
         for outcome in game.fates { <Unpacked outcome={outcome} is_known={@is_home}/> }
       </ul>
       <div class="choices">
-        if @is_home {
-          <Choices/>
-        } else {
-          <button on.click={@is_home = true}>"Hurry"</button>
-        }
+        if @is_home { <Choices/> }
       </div>
     </div>
   </Dialog>

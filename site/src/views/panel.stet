@@ -1,6 +1,7 @@
 // The sheet beside the pack: which quest this is, what's to be packed, and what to do next.
 import icons { Icon }
 import ../game
+import ../lessons
 import ../quests
 import ./belongings { Belongings }
 
@@ -23,7 +24,7 @@ view Brief() {
       <span class="tally">"{game.bag.items().size} of {game.quest.deal.items().size} packed"</span>
     </p>
     <h2>{quests.title(number)}</h2>
-    <p class="advice">{quests.advice(number)}</p>
+    <p class="advice" class.wide-only={number > lessons.all.size}>{quests.advice(number)}</p>
   </div>
 }
 
