@@ -96,7 +96,7 @@ fn anchored(pose: Piece, cell: Cell, free: Set<Cell>) -> Piece? {
   if cells.all(it => free.has(it.plus(at))) { pose.moved_to(at) } else { none }
 }
 
-// The player then has more than the bag has cells for, and has to use the hollows too.
+// This may deal more than the bag has cells for, so that the player has to use the hollows too.
 fn fill_hollows(edit pieces: List<Piece>, unused: [Item]) {
   var small = unused.filter(item => item.is_small())
   for edit piece in pieces {
