@@ -33,5 +33,5 @@ text { font: 700 16px var(--font-figures); text-anchor: middle; fill: var(--ink)
   .arrow text { display: none }
 }
 
-.piece.overloaded :global(.tile) { animation: strain 0.8s ease-in-out infinite alternate }
-@keyframes strain { to { fill: #b3261c } }
+.piece.overloaded :global(.tile) { animation: strain 0.5s ease-in-out 3 alternate forwards }
+@keyframes strain { to { fill: #9c241c } }

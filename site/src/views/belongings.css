@@ -3,15 +3,17 @@
   grid-template-columns: repeat(auto-fill, minmax(7.6rem, 1fr));
   gap: 0.85rem 0.5rem;
   align-content: start;
-  margin: 0;
-  padding: 0.6rem 0 0.25rem;
+  max-height: max(14rem, 100dvh - 16.5rem);
+  margin: 0 -0.25rem;
+  padding: 0.6rem 0.25rem 0.25rem;
+  overflow: auto;
   list-style: none;
 }
 
 li { margin: 0 }
 
 .belonging {
-  --portrait-height: 4.1rem;
+  --portrait-height: clamp(2.5rem, 18dvh - 5rem, 4.5rem);
   position: relative;
   display: grid;
   gap: 0;
@@ -55,7 +57,7 @@ strong { margin-top: 0.25rem; font-family: var(--font-heading); font-size: 1rem 
 
 /* On a phone the cards are one row. A sideways swipe scrolls it, and an upward one lifts a card. */
 @media (max-width: 56rem) {
-  .belongings { grid: none / auto-flow 7.6rem; overflow-x: auto }
+  .belongings { grid: none / auto-flow 7.6rem }
   li:has(.packed) { order: 1 }
   .belonging { --portrait-height: 2.5rem; touch-action: pan-x }
 }

@@ -1,6 +1,7 @@
 .homecoming { width: min(50rem, 100vw - 1rem); max-width: none; padding: 0; gap: 0 }
+.scene { margin: 0 0 0.5rem }
 .scene :global(.tag), .scene :global(.arrow), .scene :global(.shadow) { display: none }
-.report { margin: 0; padding: 0.75rem 1rem 0; text-align: center }
+.report { margin: 0; padding: 0 1rem; text-align: center }
 
 .verdict { --star-size: 1.7rem; display: grid; gap: 0.15rem; place-content: center; min-height: 6.2rem }
 .hurry { justify-self: center }

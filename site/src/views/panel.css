@@ -22,7 +22,7 @@ h2 { margin: 0.1rem 0 0.25rem; color: inherit; font-size: 1.8rem }
 .advice { margin: 0 0 0.6rem; line-height: 1.4 }
 .actions { display: flex; flex-wrap: wrap; gap: 0.4rem; margin-top: 0.8rem }
 .walk { flex: 1; font-weight: 700; white-space: nowrap }
-.walk.ready { background: #3c6a33; animation: beckon 1.4s ease-out infinite }
+.walk.ready { background: #3c6a33; animation: beckon 1.4s ease-out 4 }
 
 @keyframes beckon {
   from { box-shadow: 0 0 0 0 #3c6a33aa }
