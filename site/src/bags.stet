@@ -101,6 +101,8 @@ fn fits(room: Room, others: [Piece], piece: Piece) -> Bool {
 
 // The pieces that are left when an item is lifted out, before anything has had time to fall.
 fn lifting(take pieces: List<Piece>, item: Item) -> List<Piece> {
+  claim if are_apart(old pieces) { are_apart(result) }
+
   if pieces.find_where(piece => piece.item() == item) is some(index) {
     _ = pieces.remove(index)
   } else if pieces.find_where(piece => piece.inside == item) is some(index) {

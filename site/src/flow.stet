@@ -53,7 +53,11 @@ pub fn pass_down(bodies: [Body]) -> Flow {
   for index, body in bodies {
     invariant parts_per_pound >= 1 and loads.size == bodies.size + 1 and shares.size == index
     invariant every i in 0..index { is_balanced(bodies[i], shares[i], loads[i], parts_per_pound) }
+
+    // Each load is what the bodies so far have passed to it.
     invariant every i in 0..=bodies.size { loads[i] == passed_to(i, bodies, shares, index) }
+
+    // All their weight now rests on later bodies, or on the floor.
     invariant loads[index..].sum() == bodies[..index].sum(it => it.weight) * parts_per_pound
 
     // To divide this among the feet, we keep the number and make the parts that much smaller.
