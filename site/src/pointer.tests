@@ -1,5 +1,5 @@
 import test_tabs { BrowserTab, css, open_tab, wait }
-import ./playing { card, drawn_at, news }
+import ./playing { card, drawn_at, handle, news }
 
 with test_tabs
 
@@ -124,4 +124,24 @@ test "a finger taps a card, a form and then the pack" {
   tab.finger_down(pack, 200, 100)
   tab.finger_up()
   expect drawn_at(tab, :crown) == (0, 1) and card(tab, :crown) == "weighs 6 · bears 3, packed"
+}
+
+test "a piece that's gripped by its corner moves as far as the pointer does" {
+  tab = open_tab("/")
+  grab(tab, 115, 280)
+  release_at(tab, 195, 280)
+  expect drawn_at(tab, :blanket) == (2, 1)
+}
+
+test "the bottle in a turned boot can be picked out from where it's drawn" {
+  tab = open_tab("/?pack=3")
+  tab.click("Tip out")
+  handle(tab, :boot, "r enter")
+  grab_card(tab, :bottle)
+  release_at(tab, 50, 350)
+
+  (cells, window) = (tab.bounding_box(css("#pack .cells")), tab.bounding_box(css("#pack .cutaway")))
+  scale = 400.0 / cells.width
+  click_at(tab, (window.x - cells.x) * scale + 20.0, (window.y - cells.y) * scale + 20.0)
+  expect tab.attribute("Bottle", "aria-pressed") == "true"
 }
