@@ -43,3 +43,19 @@ test "the page survives random use" {
   set_time_limit(120s)
   open_tab("/?pack={each(3, 12)}").run_random_steps(60)
 }
+
+test "on a tablet, a finger scrolls the cards upward and drags one sideways" {
+  tab = open_tab("/?pack=12")
+  tab.resize(1024, 600)
+  tab.tap("Tip out")
+  tab.finger_down("Crown", 50, 30)
+  tab.finger_move(css("#pack svg"), 150, 100)
+  tab.finger_up()
+  expect drawn_at(tab, :crown) == (0, 4)
+
+  top = tab.bounding_box("Blanket").y
+  tab.finger_down("Blanket", 50, 60)
+  tab.finger_move("Blanket", 50, -60)
+  tab.finger_up()
+  expect tab.bounding_box("Blanket").y < top and drawn_at(tab, :blanket) is none
+}

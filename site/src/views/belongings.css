@@ -29,7 +29,7 @@ li { margin: 0 }
   cursor: grab;
   user-select: none;
   -webkit-user-select: none;
-  touch-action: none;
+  touch-action: pan-y;
 }
 
 .belonging.packed { border-color: #dcc9a0; background: #eeddb9; box-shadow: none }
