@@ -75,8 +75,8 @@ pub fn Bag.item_at(self, cell: Cell) -> Item? {
 // Puts the piece in and lets everything fall, or returns none if it doesn't fit there. If its item
 // or its contents are in the bag already, they're moved.
 pub fn Bag.placing(self, piece: Piece) -> Bag? {
-  var pieces = lifting(@pieces, piece.item())
-  if piece.inside is some(inside) { pieces = lifting(pieces, inside) }
+  var pieces = lifting(@room, @pieces, piece.item())
+  if piece.inside is some(inside) { pieces = lifting(@room, pieces, inside) }
   if not fits(@room, pieces, piece) { return none }
 
   pieces.push(piece)
@@ -91,7 +91,7 @@ pub fn Bag.stuffing(self, item: Item, holder: Item) -> Bag? {
 }
 
 // Takes the item out, along with its contents, and lets everything else fall.
-pub fn Bag.without(take self, item: Item) -> Bag { settled(@room, lifting(@pieces, item)) }
+pub fn Bag.without(take self, item: Item) -> Bag { settled(@room, lifting(@room, @pieces, item)) }
 
 fn fits(room: Room, others: [Piece], piece: Piece) -> Bool {
   // The corner is tested first, since a saved one may be too far away to work out the cells from.
@@ -100,8 +100,9 @@ fn fits(room: Room, others: [Piece], piece: Piece) -> Bool {
 }
 
 // The pieces that are left when an item is lifted out, before anything has had time to fall.
-fn lifting(take pieces: List<Piece>, item: Item) -> List<Piece> {
-  claim if are_apart(old pieces) { are_apart(result) }
+fn lifting(room: Room, take pieces: List<Piece>, item: Item) -> List<Piece> {
+  proved require are_apart(pieces) and are_inside(room, pieces)
+  claim are_apart(result) and are_inside(room, result)
 
   if pieces.find_where(piece => piece.item() == item) is some(index) {
     _ = pieces.remove(index)
@@ -133,6 +134,13 @@ fn first_to_fall(room: Room, pieces: [Piece]) -> Int? {
 }
 
 fn can_fall(room: Room, pieces: [Piece], index: Int) -> Bool {
+  require 0 <= index < pieces.size
+
+  // Only the bag itself or another piece can hold a piece up.
+  claim result
+    or not room.encloses(pieces[index].lowered())
+    or (any i in 0..pieces.size { i != index and pieces[i].overlaps(pieces[index].lowered()) })
+
   lowered = pieces[index].lowered()
   for other_index, other in pieces {
     if other_index != index and other.overlaps(lowered) { return false }

@@ -60,7 +60,11 @@ pub fn Loads.crushes(self, item: Item) -> Bool {
   @reaching(item).exceeds(item.limit)
 }
 
-pub fn Loads.crushed(self) -> List<Item> { @borne.keys().filter(item => @crushes(item)) }
+pub fn Loads.crushed(self) -> List<Item> {
+  claim every item: Item { result.has(item) == @crushes(item) }
+
+  @borne.keys().filter(item => @crushes(item))
+}
 
 // The bag's pieces in an order that they could be packed in, each after all that it rests on.
 pub fn bottom_up(bag: Bag) -> List<Piece> {

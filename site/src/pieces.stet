@@ -40,6 +40,8 @@ pub fn Piece.hollow(self) -> List<Cell> {
 pub fn Piece.covers(self, cell: Cell) -> Bool { @cells().has(cell) }
 
 pub fn Piece.overlaps(self, other: Piece) -> Bool {
+  claim result == (any cell in @cells() { other.covers(cell) })
+
   theirs = other.cells()
   @cells().any(cell => theirs.has(cell))
 }
