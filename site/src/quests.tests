@@ -1,6 +1,10 @@
+import codec
+import sha256
+import test_tabs { css, open_tab }
 import ./hands { Hand }
 import ./loads { Loads }
 import ./pieces { Piece }
+import ./playing { drawn_at }
 
 test "every pack starts without its crown, and hints can bring it all home" {
   set_time_limit(120s)
@@ -42,6 +46,43 @@ test "every pack's solution can be built by hand" {
 // them.
 test "a number always means the same pack" {
   expect Quest(5).deal.items() == [:crown, :flail, :books, :ingot, :sock, :toadstool]
+}
+
+// The order in which a bag lists its pieces is left out, since no player sees it.
+fn spelled_out(bag: Bag) -> Text {
+  pieces =
+    bag.pieces.map(it => "{it.form.name} {it.turns} {it.at.x} {it.at.y} {it.inside?.name else "-"}")
+  "{bag.room.width}x{bag.room.height}: {pieces.sorted().join(", ")}"
+}
+
+fn fingerprint(text: Str) -> Text { codec.hex(sha256.sha256(text)[..4]) }
+
+// Each line has a pack's number, and the fingerprints of its title, its solution and its opening
+// bag. A line that no longer matches means that shared addresses and saved stars now name another
+// pack.
+const pinned_packs: [u8] = embed "golden/packs.txt"
+
+fn pin(number: Number) -> Text {
+  quest = Quest(number)
+  parts = [title(number), spelled_out(quest.deal.solution), spelled_out(quest.start)]
+  "{number} {parts.map(part => fingerprint(part)).join(" ")}"
+}
+
+test "every pack keeps its title, its solution and its opening bag" {
+  set_time_limit(120s)
+  lines = pinned_packs.utf8_lossy().lines().map(line => Text(line))
+  expect lines.size == last_number
+  for number in 1..=last_number { expect pin(number) == lines[number - 1] }
+}
+
+// The other tests here run as native code, while a player's pack is dealt by the page's JavaScript.
+test "the page deals the pinned pack, for each size of bag" with test_tabs {
+  quest = Quest(each(4, 7, 8, 11, 12, 500))
+  tab = open_tab("/?pack={quest.number}")
+  expect tab.texts(css(".belonging strong")) == quest.deal.items().map(item => Text(item.label))
+  for item in quest.deal.items() {
+    expect drawn_at(tab, item) == quest.start.piece_of(item).map(it => (it.at.x, it.at.y))
+  }
 }
 
 test "every pack has a title of its own" {
