@@ -2,6 +2,7 @@
 import ./bags { Bag }
 import ./items { Item }
 import ./loads { Loads }
+import ./outcomes
 import ./pieces { Piece }
 
 // The belongings and the bag that the player is given are those of the solution.
@@ -13,6 +14,9 @@ pub type Deal { pub readonly solution: Bag }
 pub data Hint { piece: Piece, bag: Bag }
 
 pub fn Deal.solved_by(take solution: Bag) -> Deal? {
+  claim (result is not none) == (solution.has(:crown) and Loads(solution).crushed().is_empty())
+  claim if result is some(deal) { deal.solution == solution }
+
   if not solution.has(:crown) or not Loads(solution).crushed().is_empty() { return none }
   Deal { solution }
 }
@@ -23,6 +27,21 @@ pub fn Deal.items(self) -> List<Item> {
 
   packed = @solution.items()
   Item.all.filter(item => packed.has(item))
+}
+
+// Walking home with a deal's solution earns all three stars.
+pub proof fn solution_is_flawless(deal: Deal) {
+  require deal.items() returns _ and outcomes.after_walk(deal.items(), deal.solution) returns _
+  require Loads(deal.solution).crushed() returns _
+  require every item: Item { Loads(deal.solution).crushes(item) returns _ }
+  claim outcomes.ending(outcomes.after_walk(deal.items(), deal.solution), false).stars == 3
+
+  prove Loads(deal.solution).crushed().is_empty()
+  prove every item in deal.items() { not Loads(deal.solution).crushed().has(item) }
+  prove every item in deal.items() { not Loads(deal.solution).crushes(item) }
+  prove every item in deal.items() { deal.solution.has(item) }
+
+  outcomes.stars_follow_the_bag(deal.items(), deal.solution, false)
 }
 
 // Places the lowest piece of the solution that isn't in place yet, and takes out what's in its way.

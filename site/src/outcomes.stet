@@ -51,6 +51,15 @@ pub fn ending(outcomes: [Outcome], had_hint: Bool) -> Ending {
     every outcome in outcomes { outcome.fate == :intact }
   }
 
+  // An intact pack earns two stars, and the third just if there was no hint.
+  spec has_crown = any it in outcomes { it.item == :crown and it.fate == :intact }
+  spec is_perfect = has_crown and (every it in outcomes { it.fate == :intact })
+  claim (result.stars >= 2) == is_perfect
+  claim (result.stars == 3) == (is_perfect and not had_hint)
+
+  // Any star needs the crown home intact.
+  claim if result.stars >= 1 { has_crown }
+
   match outcomes.first_where(outcome => outcome.item == :crown)?.fate else :left_behind {
     :left_behind => :crownless
     :crushed => :dented
@@ -58,3 +67,22 @@ pub fn ending(outcomes: [Outcome], had_hint: Bool) -> Ending {
     :intact => if had_hint { :helped } else { :flawless }
   }
 }
+
+// The stars for a walk, from the bag that was carried and the belongings that were dealt.
+pub proof fn stars_follow_the_bag(items: [Item], bag: Bag, had_hint: Bool) {
+  require items.has(:crown) and after_walk(items, bag) returns _
+
+  spec verdict = ending(after_walk(items, bag), had_hint)
+  spec is_perfect = every item in items { survives(item, bag) }
+  claim (verdict.stars >= 1) == survives(:crown, bag)
+  claim (verdict.stars >= 2) == is_perfect
+  claim (verdict.stars == 3) == (is_perfect and not had_hint)
+  claim (verdict == :crownless) == not bag.has(:crown)
+
+  fates = after_walk(items, bag)
+  prove every i in 0..items.size {
+    fates[i].item == items[i] and (fates[i].fate == :intact) == survives(items[i], bag)
+  }
+}
+
+spec fn survives(item: Item, bag: Bag) -> Bool { bag.has(item) and not Loads(bag).crushes(item) }
