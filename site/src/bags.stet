@@ -13,6 +13,18 @@ pub type Bag { pub readonly room: Room, pub readonly pieces: List<Piece> }
   claim are_apart(@pieces)
   // Nothing hangs in the air.
   claim every index in 0..@pieces.size { not can_fall(@room, @pieces, index) }
+  // A thing is in the bag once at most, whether by itself or inside another.
+  claim are_different(@pieces)
+  // What's inside a piece is something that it can hold.
+  claim hold_their_contents(@pieces)
+
+// All that's true of a bag's pieces, even while they're falling.
+spec fn are_sound(room: Room, pieces: [Piece]) -> Bool {
+  are_inside(room, pieces)
+    and are_apart(pieces)
+    and are_different(pieces)
+    and hold_their_contents(pieces)
+}
 
 spec fn are_inside(room: Room, pieces: [Piece]) -> Bool {
   every index in 0..pieces.size { room.encloses(pieces[index]) }
@@ -22,6 +34,24 @@ spec fn are_apart(pieces: [Piece]) -> Bool {
   every i in 0..pieces.size {
     every j in 0..pieces.size { i == j or not pieces[i].overlaps(pieces[j]) }
   }
+}
+
+spec fn are_different(pieces: [Piece]) -> Bool {
+  every i in 0..pieces.size {
+    every j in 0..pieces.size {
+      pieces[i].inside != pieces[j].item()
+        and (i == j or pieces[i].item() != pieces[j].item())
+        and (i == j or pieces[i].inside is none or pieces[i].inside != pieces[j].inside)
+    }
+  }
+}
+
+spec fn hold_their_contents(pieces: [Piece]) -> Bool {
+  every index in 0..pieces.size { pieces[index].fits_contents() }
+}
+
+spec fn is_among(pieces: [Piece], item: Item) -> Bool {
+  any index in 0..pieces.size { pieces[index].has(item) }
 }
 
 // Every cell, row by row from the floor up.
@@ -41,13 +71,11 @@ pub fn Bag.new(room: Room) -> Bag { Bag { room, pieces: [] } }
 
 // Puts all the pieces in at once, or returns none if they don't fit or an item is there twice.
 pub fn Bag.holding(room: Room, pieces: [Piece]) -> Bag? {
-  items = pieces.flat_map(piece => piece.items())
-  if Set.of(items).size != items.size { return none }
-
   var placed = List<Piece>()
   for piece in pieces {
-    invariant are_apart(placed) and are_inside(room, placed)
+    invariant are_sound(room, placed)
 
+    if placed.any(other => has_same_thing(other, piece)) { return none }
     if not fits(room, placed, piece) { return none }
     placed.push(piece)
   }
@@ -93,6 +121,10 @@ pub fn Bag.stuffing(self, item: Item, holder: Item) -> Bag? {
 // Takes the item out, along with its contents, and lets everything else fall.
 pub fn Bag.without(take self, item: Item) -> Bag { settled(@room, lifting(@room, @pieces, item)) }
 
+fn has_same_thing(piece: Piece, other: Piece) -> Bool {
+  piece.has(other.item()) or (other.inside is some(inside) and piece.has(inside))
+}
+
 fn fits(room: Room, others: [Piece], piece: Piece) -> Bool {
   // The corner is tested first, since a saved one may be too far away to work out the cells from.
   if not room.has(piece.at) { return false }
@@ -101,8 +133,12 @@ fn fits(room: Room, others: [Piece], piece: Piece) -> Bool {
 
 // The pieces that are left when an item is lifted out, before anything has had time to fall.
 fn lifting(room: Room, take pieces: List<Piece>, item: Item) -> List<Piece> {
-  proved require are_apart(pieces) and are_inside(room, pieces)
-  claim are_apart(result) and are_inside(room, result)
+  proved require are_sound(room, pieces)
+  claim are_sound(room, result)
+  claim every i in 0..result.size { not result[i].has(item) }
+  claim every other: Item {
+    if is_among(result, other) { is_among(pieces, other) }
+  }
 
   if pieces.find_where(piece => piece.item() == item) is some(index) {
     _ = pieces.remove(index)
@@ -114,10 +150,10 @@ fn lifting(room: Room, take pieces: List<Piece>, item: Item) -> List<Piece> {
 }
 
 fn settled(room: Room, take pieces: List<Piece>) -> Bag {
-  proved require are_apart(pieces) and are_inside(room, pieces)
+  proved require are_sound(room, pieces)
 
   while first_to_fall(room, pieces) is some(index) {
-    invariant are_apart(pieces) and are_inside(room, pieces)
+    invariant are_sound(room, pieces)
 
     pieces[index] = pieces[index].lowered()
   }

@@ -99,6 +99,9 @@ pub fn Form.hollow(self) -> List<Cell> {
 }
 
 pub fn Form.can_hold(self, item: Item) -> Bool {
+  // The pot, the open boot and the pointed hat each hold a thing of two cells.
+  claim result == ((@item == :pot or self is :boot_open | :hat_pointed) and item.size == 2)
+
   @is_hollow() and item.is_small() and item != @item
 }
 

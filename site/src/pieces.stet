@@ -12,8 +12,13 @@ pub data Piece {
 
 pub fn Piece.item(self) -> Item { @form.item }
 
+// Whether the item is this piece, or is inside it.
+pub fn Piece.has(self, item: Item) -> Bool { @item() == item or @inside == item }
+
 // The piece's own item, and then whatever is inside it.
 pub fn Piece.items(self) -> List<Item> {
+  claim every item: Item { result.has(item) == @has(item) }
+
   if @inside is some(inside) { [@item(), inside] } else { [@item()] }
 }
 
@@ -47,6 +52,8 @@ pub fn Piece.overlaps(self, other: Piece) -> Bool {
 }
 
 pub fn Piece.fits_contents(self) -> Bool {
+  claim result == (every item: Item { @inside != item or @form.can_hold(item) })
+
   if @inside is some(inside) { @form.can_hold(inside) } else { true }
 }
 
