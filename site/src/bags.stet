@@ -27,7 +27,7 @@ spec fn are_sound(room: Room, pieces: [Piece]) -> Bool {
 }
 
 spec fn are_inside(room: Room, pieces: [Piece]) -> Bool {
-  every index in 0..pieces.size { room.encloses(pieces[index]) }
+  every index in 0..pieces.size { room.has(pieces[index].at) and room.encloses(pieces[index]) }
 }
 
 spec fn are_apart(pieces: [Piece]) -> Bool {
@@ -54,6 +54,38 @@ spec fn is_among(pieces: [Piece], item: Item) -> Bool {
   any index in 0..pieces.size { pieces[index].has(item) }
 }
 
+spec fn is_in(pieces: [Piece], item: Item, holder: Item) -> Bool {
+  any index in 0..pieces.size {
+    pieces[index].item() == holder and pieces[index].inside == item
+  }
+}
+
+// Whether a piece is as it was before, except that it may have fallen straight down.
+spec fn has_settled(piece: Piece, before: Piece) -> Bool {
+  (piece.form, piece.turns, piece.inside) == (before.form, before.turns, before.inside)
+    and piece.at.x == before.at.x
+    and piece.at.y >= before.at.y
+}
+
+// Whether the bag has the piece, either where it was or straight below.
+pub spec fn Bag.keeps(self, piece: Piece) -> Bool {
+  any index in 0..@pieces.size { has_settled(@pieces[index], piece) }
+}
+
+// The piece once the item has been taken out of its hollow, if that's where it was.
+pub spec fn emptied_of(piece: Piece, item: Item) -> Piece {
+  if piece.inside == item { Piece { ..piece, inside: none } } else { piece }
+}
+
+// The piece once it has given up its contents, if they're part of the one that's being moved.
+pub spec fn emptied_for(piece: Piece, moved: Piece) -> Piece {
+  if piece.inside is some(item) and moved.has(item) {
+    Piece { ..piece, inside: none }
+  } else {
+    piece
+  }
+}
+
 // Every cell, row by row from the floor up.
 pub fn Room.cells(self) -> List<Cell> {
   List.filled_by(@width * @height, i => Cell { x: i % @width, y: @height - 1 - i / @width })
@@ -71,22 +103,37 @@ pub fn Bag.new(room: Room) -> Bag { Bag { room, pieces: [] } }
 
 // Puts all the pieces in at once, or returns none if they don't fit or an item is there twice.
 pub fn Bag.holding(room: Room, pieces: [Piece]) -> Bag? {
+  claim (result is not none) == are_sound(room, pieces)
+  claim if result is some(bag) {
+    bag.room == room
+      and bag.pieces.size == pieces.size
+      and (every piece in pieces { bag.keeps(piece) })
+  }
+
   var placed = List<Piece>()
-  for piece in pieces {
-    invariant are_sound(room, placed)
+  for index, piece in pieces {
+    invariant are_sound(room, placed) and placed == pieces[..index]
 
     if placed.any(other => has_same_thing(other, piece)) { return none }
     if not fits(room, placed, piece) { return none }
-    placed.push(piece)
+    placed = adding(room, placed, piece)
   }
 
   settled(room, placed)
 }
 
 // Everything in the bag, including what's inside something else.
-pub fn Bag.items(self) -> List<Item> { @pieces.flat_map(piece => piece.items()) }
+pub fn Bag.items(self) -> List<Item> {
+  claim every item: Item { result.has(item) == is_among(@pieces, item) }
 
-pub fn Bag.has(self, item: Item) -> Bool { @items().has(item) }
+  @pieces.flat_map(piece => piece.items())
+}
+
+pub fn Bag.has(self, item: Item) -> Bool {
+  claim result == is_among(@pieces, item)
+
+  @items().has(item)
+}
 
 pub fn Bag.piece_of(self, item: Item) -> Piece? { @pieces.first_where(it => it.item() == item) }
 
@@ -103,23 +150,76 @@ pub fn Bag.item_at(self, cell: Cell) -> Item? {
 // Puts the piece in and lets everything fall, or returns none if it doesn't fit there. If its item
 // or its contents are in the bag already, they're moved.
 pub fn Bag.placing(self, piece: Piece) -> Bag? {
-  var pieces = lifting(@room, @pieces, piece.item())
-  if piece.inside is some(inside) { pieces = lifting(@room, pieces, inside) }
-  if not fits(@room, pieces, piece) { return none }
+  // A move is refused just if the piece pokes out, can't hold its contents, or meets something
+  // else.
+  claim (result is not none)
+    == (@room.has(piece.at)
+      and @room.encloses(piece)
+      and piece.fits_contents()
+      and (every other in @pieces { piece.has(other.item()) or not other.overlaps(piece) }))
 
-  pieces.push(piece)
-  settled(@room, pieces)
+  // The piece goes where it was put, and the others stay as they were, until they fall.
+  claim if result is some(after) { after.room == @room and after.keeps(piece) }
+  claim if result is some(after) {
+    every other in @pieces {
+      piece.has(other.item()) or after.keeps(emptied_for(other, piece))
+    }
+  }
+
+  // Nothing else is gained, and all that can be lost is what the piece no longer holds.
+  claim if result is some(after) {
+    every item: Item {
+      after.has(item)
+        == (piece.has(item) or (@has(item) and not is_in(@pieces, item, piece.item())))
+    }
+  }
+
+  others = lifting_both(@room, @pieces, piece)
+  if not fits(@room, others, piece) { return none }
+  settled(@room, adding(@room, others, piece))
 }
 
 // Puts the item inside the holder, or returns none unless that's in the bag, open and empty.
 pub fn Bag.stuffing(self, item: Item, holder: Item) -> Bag? {
+  claim (result is not none) == (any it in @pieces {
+    it.item() == holder and it.form.can_hold(item) and (it.inside is none or it.inside == item)
+  })
+
+  // The item ends up in the holder, nothing is lost, and the rest stay as they were until they
+  // fall.
+  claim if result is some(after) {
+    after.room == @room
+      and (every other: Item { after.has(other) == (other == item or @has(other)) })
+  }
+
+  claim if result is some(after) {
+    every other in @pieces {
+      if other.item() == holder {
+        after.keeps(Piece { ..other, inside: item })
+      } else {
+        other.item() == item or after.keeps(emptied_of(other, item))
+      }
+    }
+  }
+
   piece = try @piece_of(holder)
   if piece.inside is some(inside) and inside != item { return none }
   @placing(Piece { ..piece, inside: item })
 }
 
 // Takes the item out, along with its contents, and lets everything else fall.
-pub fn Bag.without(take self, item: Item) -> Bag { settled(@room, lifting(@room, @pieces, item)) }
+pub fn Bag.without(take self, item: Item) -> Bag {
+  claim result.room == @room
+  claim every other: Item {
+    result.has(other) == (@has(other) and other != item and not is_in(@pieces, other, item))
+  }
+
+  claim every other in @pieces {
+    other.item() == item or result.keeps(emptied_of(other, item))
+  }
+
+  settled(@room, lifting(@room, @pieces, item))
+}
 
 fn has_same_thing(piece: Piece, other: Piece) -> Bool {
   piece.has(other.item()) or (other.inside is some(inside) and piece.has(inside))
@@ -136,8 +236,14 @@ fn lifting(room: Room, take pieces: List<Piece>, item: Item) -> List<Piece> {
   proved require are_sound(room, pieces)
   claim are_sound(room, result)
   claim every i in 0..result.size { not result[i].has(item) }
+  claim every piece in pieces { piece.item() == item or result.has(emptied_of(piece, item)) }
+  claim every left in result {
+    any piece in pieces { left == emptied_of(piece, item) }
+  }
+
   claim every other: Item {
-    if is_among(result, other) { is_among(pieces, other) }
+    is_among(result, other)
+      == (is_among(pieces, other) and other != item and not is_in(pieces, other, item))
   }
 
   if pieces.find_where(piece => piece.item() == item) is some(index) {
@@ -149,11 +255,54 @@ fn lifting(room: Room, take pieces: List<Piece>, item: Item) -> List<Piece> {
   pieces
 }
 
+// The same for a piece's item and its contents.
+fn lifting_both(room: Room, take pieces: List<Piece>, moved: Piece) -> List<Piece> {
+  proved require are_sound(room, pieces)
+  claim are_sound(room, result)
+  claim every i in 0..result.size { not has_same_thing(result[i], moved) }
+  claim every piece in pieces {
+    moved.has(piece.item()) or result.has(emptied_for(piece, moved))
+  }
+
+  claim every left in result {
+    any piece in pieces { left == emptied_for(piece, moved) }
+  }
+
+  claim every item: Item {
+    if moved.fits_contents() {
+      is_among(result, item)
+        == (is_among(pieces, item)
+          and not moved.has(item)
+          and not is_in(pieces, item, moved.item()))
+    }
+  }
+
+  others = lifting(room, pieces, moved.item())
+  if moved.inside is some(inside) { lifting(room, others, inside) } else { others }
+}
+
+fn adding(room: Room, take pieces: List<Piece>, piece: Piece) -> List<Piece> {
+  proved require are_sound(room, pieces) and fits(room, pieces, piece)
+  proved require every i in 0..pieces.size { not has_same_thing(pieces[i], piece) }
+  claim are_sound(room, result) and result == pieces + [piece]
+  claim every item: Item {
+    is_among(result, item) == (is_among(pieces, item) or piece.has(item))
+  }
+
+  pieces.push(piece)
+  pieces
+}
+
 fn settled(room: Room, take pieces: List<Piece>) -> Bag {
   proved require are_sound(room, pieces)
+  claim result.room == room and result.pieces.size == pieces.size
+  claim every i in 0..pieces.size { has_settled(result.pieces[i], pieces[i]) }
+  claim every piece in pieces { result.keeps(piece) }
+  claim every item: Item { is_among(result.pieces, item) == is_among(pieces, item) }
 
   while first_to_fall(room, pieces) is some(index) {
-    invariant are_sound(room, pieces)
+    invariant are_sound(room, pieces) and pieces.size == (old pieces).size
+    invariant every i in 0..pieces.size { has_settled(pieces[i], (old pieces)[i]) }
 
     pieces[index] = pieces[index].lowered()
   }

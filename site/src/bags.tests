@@ -16,6 +16,11 @@ test "a thing can be tucked under an overhang" {
   expect bag.placing(piece(:eggs_lying, 2, 1))?.piece_of(:eggs) == piece(:eggs_lying, 2, 2)
 }
 
+test "a falling thing stops on an overhang, though there's room under it" {
+  bag = bag_of(4, 5, [piece(:blanket_folded, 0, 3), piece(:map_rolled, 0, 2)])
+  expect bag.placing(piece(:eggs_lying, 2, 0))?.piece_of(:eggs) == piece(:eggs_lying, 2, 1)
+}
+
 test "what rested on a thing falls when it's taken out" {
   bag = bag_of(4, 4, [piece(:blanket_folded, 0, 2), piece(:bread_whole, 1, 1)])
   expect bag.without(:blanket).pieces == [piece(:bread_whole, 1, 3)]

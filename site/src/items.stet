@@ -86,6 +86,7 @@ const form_shapes: List<Shape> = Form.all.map(form => Shape.from_picture(form.pi
 pub fn Form.shape(self) -> read Shape {
   // An item covers the same number of cells in every form.
   claim result.cells.size == @item.size
+  claim result.is_in_its_box()
 
   form_shapes[Int(self)]
 }

@@ -35,6 +35,9 @@ pub fn Piece.cells(self) -> List<Cell> {
   // Neither its form, its turn nor its contents change how many cells an item covers.
   claim result.size == @item().size
 
+  // No cell is above the piece's corner, or to the left of it.
+  claim every cell in result { cell.x >= @at.x and cell.y >= @at.y }
+
   @shape().cells.map(cell => cell.plus(@at))
 }
 

@@ -9,6 +9,10 @@ pub type Turns = Int where 0 <= it <= 3
 // The cells are counted from the top left corner of a box that just holds them.
 pub data Shape { width: Int, height: Int, cells: List<Cell> }
 
+pub spec fn Shape.is_in_its_box(self) -> Bool {
+  every cell in @cells { 0 <= cell.x < @width and 0 <= cell.y < @height }
+}
+
 pub fn Cell.plus(self, other: Cell) -> Cell { Cell { x: @x + other.x, y: @y + other.y } }
 
 pub fn Cell.below(self) -> Cell { Cell { x: @x, y: @y + 1 } }
@@ -28,6 +32,7 @@ pub fn Shape.from_picture(picture: Str) -> Shape {
 
 pub fn Shape.turned(self, turns: Turns) -> Shape {
   claim result.cells.size == @cells.size
+  claim if @is_in_its_box() { result.is_in_its_box() }
 
   (width, height) = if turns % 2 == 0 { (@width, @height) } else { (@height, @width) }
   Shape { width, height, cells: @cells.map(cell => @turn_cell(cell, turns)) }
