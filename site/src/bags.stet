@@ -12,7 +12,7 @@ pub type Bag { pub readonly room: Room, pub readonly pieces: List<Piece> }
   // No two things share a cell.
   claim are_apart(@pieces)
   // Nothing hangs in the air.
-  claim every index in 0..@pieces.size { not can_fall(@room, @pieces, index) }
+  claim are_at_rest(@room, @pieces)
   // A thing is in the bag once at most, whether by itself or inside another.
   claim are_different(@pieces)
   // What's inside a piece is something that it can hold.
@@ -36,6 +36,10 @@ spec fn are_apart(pieces: [Piece]) -> Bool {
   }
 }
 
+spec fn are_at_rest(room: Room, pieces: [Piece]) -> Bool {
+  every index in 0..pieces.size { not can_fall(room, pieces, index) }
+}
+
 spec fn are_different(pieces: [Piece]) -> Bool {
   every i in 0..pieces.size {
     every j in 0..pieces.size {
@@ -54,7 +58,7 @@ spec fn is_among(pieces: [Piece], item: Item) -> Bool {
   any index in 0..pieces.size { pieces[index].has(item) }
 }
 
-spec fn is_in(pieces: [Piece], item: Item, holder: Item) -> Bool {
+pub spec fn is_in(pieces: [Piece], item: Item, holder: Item) -> Bool {
   any index in 0..pieces.size {
     pieces[index].item() == holder and pieces[index].inside == item
   }
@@ -110,6 +114,8 @@ pub fn Bag.holding(room: Room, pieces: [Piece]) -> Bag? {
       and (every piece in pieces { bag.keeps(piece) })
   }
 
+  claim if result is some(bag) and are_at_rest(room, pieces) { bag.pieces == pieces }
+
   var placed = List<Piece>()
   for index, piece in pieces {
     invariant are_sound(room, placed) and placed == pieces[..index]
@@ -121,6 +127,9 @@ pub fn Bag.holding(room: Room, pieces: [Piece]) -> Bag? {
 
   settled(room, placed)
 }
+
+// A bag that's made again from its pieces, as a saved one is, comes back just as it was.
+pub proof fn is_rebuilt_exactly(bag: Bag) { claim Bag.holding(bag.room, bag.pieces) == bag }
 
 // Everything in the bag, including what's inside something else.
 pub fn Bag.items(self) -> List<Item> {
@@ -135,9 +144,21 @@ pub fn Bag.has(self, item: Item) -> Bool {
   @items().has(item)
 }
 
-pub fn Bag.piece_of(self, item: Item) -> Piece? { @pieces.first_where(it => it.item() == item) }
+pub fn Bag.piece_of(self, item: Item) -> Piece? {
+  claim every piece: Piece {
+    (result == piece) == (@pieces.has(piece) and piece.item() == item)
+  }
 
-pub fn Bag.holder_of(self, item: Item) -> Piece? { @pieces.first_where(it => it.inside == item) }
+  @pieces.first_where(it => it.item() == item)
+}
+
+pub fn Bag.holder_of(self, item: Item) -> Piece? {
+  claim every piece: Piece {
+    (result == piece) == (@pieces.has(piece) and piece.inside == item)
+  }
+
+  @pieces.first_where(it => it.inside == item)
+}
 
 pub fn Bag.piece_at(self, cell: Cell) -> Piece? { @pieces.first_where(it => it.covers(cell)) }
 
@@ -154,8 +175,8 @@ pub fn Bag.placing(self, piece: Piece) -> Bag? {
   // else.
   claim (result is not none)
     == (@room.has(piece.at)
-      and @room.encloses(piece)
       and piece.fits_contents()
+      and @room.encloses(piece)
       and (every other in @pieces { piece.has(other.item()) or not other.overlaps(piece) }))
 
   // The piece goes where it was put, and the others stay as they were, until they fall.
@@ -298,11 +319,13 @@ fn settled(room: Room, take pieces: List<Piece>) -> Bag {
   claim result.room == room and result.pieces.size == pieces.size
   claim every i in 0..pieces.size { has_settled(result.pieces[i], pieces[i]) }
   claim every piece in pieces { result.keeps(piece) }
+  claim if are_at_rest(room, pieces) { result.pieces == pieces }
   claim every item: Item { is_among(result.pieces, item) == is_among(pieces, item) }
 
   while first_to_fall(room, pieces) is some(index) {
     invariant are_sound(room, pieces) and pieces.size == (old pieces).size
     invariant every i in 0..pieces.size { has_settled(pieces[i], (old pieces)[i]) }
+    invariant if are_at_rest(room, old pieces) { pieces == old pieces }
 
     pieces[index] = pieces[index].lowered()
   }
@@ -320,6 +343,14 @@ fn first_to_fall(room: Room, pieces: [Piece]) -> Int? {
 
 fn can_fall(room: Room, pieces: [Piece], index: Int) -> Bool {
   require 0 <= index < pieces.size
+
+  // Nothing falls through the floor or into another piece.
+  claim if result {
+    room.encloses(pieces[index].lowered())
+      and (every i in 0..pieces.size {
+        i == index or not pieces[i].overlaps(pieces[index].lowered())
+      })
+  }
 
   // Only the bag itself or another piece can hold a piece up.
   claim result

@@ -1,5 +1,6 @@
 // What happens to a piece that's let go over the bag.
 import ./bags { Bag, Room }
+import ./items { Item }
 import ./pieces { Piece }
 import ./shapes { Cell }
 
@@ -49,9 +50,18 @@ pub fn Hand.nudged(self, step: Cell, room: Room) -> Hand {
 // The bag after letting go, or none if there's no room. A small thing goes inside a hollow one that
 // it's aimed at. Otherwise the piece takes the first free place, and falls from there.
 pub fn Hand.dropped_into(self, bag: Bag) -> Bag? {
+  // Wherever it lands, a drop adds what was held, and loses only what that no longer holds.
+  claim if result is some(after) and @piece.fits_contents() {
+    every item: Item {
+      after.has(item)
+        == (@piece.has(item) or (bag.has(item) and not bags.is_in(bag.pieces, item, @piece.item())))
+    }
+  }
+
   aim = try @aim
   target = bag.piece_at(aim.cell())
   if target is some(holder) and bag.stuffing(@piece.item(), holder.item()) is some(stuffed) {
+    prove every item: Item { not bags.is_in(bag.pieces, item, @piece.item()) }
     return stuffed
   }
 
@@ -64,6 +74,8 @@ pub fn Hand.dropped_into(self, bag: Bag) -> Bag? {
 
 // A near miss is forgiven, and a piece that's aimed into a pile rides up to the top of it.
 fn places_near(piece: Piece, aim: Point) -> List<Piece> {
+  claim every place in result { place == piece.moved_to(place.at) }
+
   around =
     List.filled_by(9, i => piece.moved_to(piece.at.plus(Cell { x: i % 3 - 1, y: i / 3 - 1 })))
   near = around.filter(it => miss(it, aim) < 0.95).sorted_by(it => miss(it, aim))

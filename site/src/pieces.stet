@@ -62,7 +62,13 @@ pub fn Piece.fits_contents(self) -> Bool {
 
 pub fn Piece.moved_to(self, at: Cell) -> Piece { Piece { ..self, at } }
 
-pub fn Piece.lowered(self) -> Piece { @moved_to(@at.below()) }
+pub fn Piece.lowered(self) -> Piece {
+  claim result == Piece { ..self, at: result.at }
+    and result.at.x == @at.x
+    and result.at.y == @at.y + 1
+
+  @moved_to(@at.below())
+}
 
 // A small thing's two forms are upright and lying, so turning it changes its form.
 pub fn Piece.turned(self) -> Piece {

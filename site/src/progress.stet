@@ -26,6 +26,13 @@ pub fn Attempt.bag_for(self, quest: Quest) -> Bag? {
   if bag.items().all(item => quest.deal.solution.has(item)) { bag } else { none }
 }
 
+// Any packing of a quest's things is taken up again just as it was left.
+pub proof fn is_resumed_exactly(quest: Quest, bag: Bag, had_hint: Bool) {
+  require bag.room == quest.start.room
+  require every item in bag.items() { quest.deal.solution.has(item) }
+  claim Attempt { pieces: bag.pieces, had_hint }.bag_for(quest) == bag
+}
+
 pub fn Progress.stars(self, number: Int) -> Stars { @best_stars.get(number) else 0 }
 
 pub fn Progress.award(edit self, number: Number, stars: Stars) {
