@@ -3,7 +3,10 @@ import ./bags { Bag }
 import ./flow { Body }
 import ./items { Item }
 import ./pieces { Piece }
+import ./resting { cells_on, cells_on_floor, resting_cells }
 import ./shapes { Cell }
+
+part proofs/loads
 
 // An exact fraction of pounds.
 pub data Pounds { parts: Int, parts_per_pound: Int = 1 } where parts_per_pound >= 1
@@ -73,18 +76,49 @@ pub fn bottom_up(bag: Bag) -> List<Piece> {
 }
 
 fn standings(bag: Bag) -> List<Standing> {
-  var owners = Map<Cell, Item>()
-  for piece in bag.pieces {
-    for cell in piece.cells() { owners[cell] = piece.item() }
-  }
+  claim result.map(it => it.piece) == bag.pieces
+  claim every it in result { are_feet(it.feet, it.piece, bag) }
 
-  bag.pieces.map(piece => Standing { piece, feet: feet_of(piece, owners, bag.room.height) })
+  owners = owners_of(bag)
+  bag.pieces.map(piece => Standing { piece, feet: feet_of(piece, owners, bag) })
 }
 
-fn feet_of(piece: Piece, owners: Map<Cell, Item>, floor_y: Int) -> List<Foot> {
+fn owners_of(bag: Bag) -> Map<Cell, Item> {
+  claim are_owners(result, bag.pieces)
+
+  var owners = Map<Cell, Item>()
+  for index, piece in bag.pieces {
+    invariant are_owners(owners, bag.pieces[..index])
+
+    mark(edit owners, piece.cells(), piece.item())
+  }
+
+  owners
+}
+
+fn mark(edit owners: Map<Cell, Item>, cells: [Cell], owner: Item) {
+  claim every cell: Cell {
+    owners.get(cell) == if cells.has(cell) { some(owner) } else { (old owners).get(cell) }
+  }
+
+  for cell in cells { owners[cell] = owner }
+}
+
+fn feet_of(piece: Piece, owners: Map<Cell, Item>, bag: Bag) -> List<Foot> {
+  proved require are_owners(owners, bag.pieces)
+  claim are_feet(result, piece, bag)
+
   var feet = List<Foot>()
-  for cell in piece.cells() {
-    if cell.below().y == floor_y {
+  cells = piece.cells()
+  for at, cell in cells {
+    invariant feet.size == cells[..at].count(it => resting.is_resting(it, piece, bag))
+    invariant feet_on(feet, none) == cells[..at].count(it => resting.lies_on_floor(it, bag))
+    invariant every lower in bag.pieces {
+      feet_on(feet, lower.item())
+        == cells[..at].count(it => piece.item() != lower.item() and resting.lies_on(it, lower))
+    }
+
+    if cell.below().y == bag.room.height {
       feet.push(Foot { cell, support: none })
     } else if owners.get(cell.below()) is some(owner) and owner != piece.item() {
       feet.push(Foot { cell, support: owner })
@@ -106,8 +140,12 @@ fn presses_of(feet: [Foot], share: Pounds) -> List<Press> {
 // Puts each piece before those that it rests on. There's always such an order, because no form has
 // a gap in a column by which it could be both above and below another.
 fn top_down(take waiting: List<Standing>) -> List<Standing> {
+  claim is_permutation(result, waiting)
+
   var pile = List<Standing>()
   while not waiting.is_empty() {
+    invariant is_permutation(pile + waiting, old waiting)
+
     top = waiting.find_where(it => not bears_any(it.piece.item(), waiting))
     pile.push(waiting.remove(top else panic("some pieces rest on each other in a circle")))
   }
@@ -120,6 +158,12 @@ fn bears_any(item: Item, others: [Standing]) -> Bool {
 }
 
 fn body_of(standing: Standing, pile: [Standing]) -> Body {
+  proved require pile.all_distinct(it => it.piece.item())
+  claim result.weight == standing.piece.weight() and result.feet.size == standing.feet.size
+  claim every index in 0..pile.size {
+    result.feet.count(foot => foot == index) == feet_on(standing.feet, pile[index].piece.item())
+  }
+
   feet =
     standing.feet.map(foot => pile.find_where(it => it.piece.item() == foot.support) else pile.size)
   Body { weight: standing.piece.weight(), feet }
