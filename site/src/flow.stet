@@ -22,14 +22,14 @@ pub fn is_top_down(bodies: [Body]) -> Bool {
 }
 
 // What the first `count` bodies pass to the target, through all their feet that stand on it.
-spec fn passed_to(target: Int, bodies: [Body], shares: [Int], count: Int) -> Int {
+pub spec fn passed_to(target: Int, bodies: [Body], shares: [Int], count: Int) -> Int {
   if count <= 0 or count > bodies.size or count > shares.size { return 0 }
   feet_on_target = bodies[count - 1].feet.count(foot => foot == target)
   passed_to(target, bodies, shares, count - 1) + shares[count - 1] * feet_on_target
 }
 
 // A body's feet share its weight and its load evenly.
-spec fn is_balanced(body: Body, share: Int, load: Int, parts_per_pound: Int) -> Bool {
+pub spec fn is_balanced(body: Body, share: Int, load: Int, parts_per_pound: Int) -> Bool {
   share * body.feet.size == body.weight * parts_per_pound + load
 }
 
@@ -46,6 +46,11 @@ pub fn pass_down(bodies: [Body]) -> Flow {
     result.loads[i] == passed_to(i, bodies, result.shares, bodies.size)
   }
 
+  // Nothing is pushed upward.
+  claim if every body in bodies { body.weight >= 0 } {
+    every load in result.loads { load >= 0 }
+  }
+
   // No weight is lost or invented on the way down.
   claim result.loads[bodies.size] == bodies.sum(body => body.weight) * result.parts_per_pound
 
@@ -53,6 +58,10 @@ pub fn pass_down(bodies: [Body]) -> Flow {
   for index, body in bodies {
     invariant parts_per_pound >= 1 and loads.size == bodies.size + 1 and shares.size == index
     invariant every i in 0..index { is_balanced(bodies[i], shares[i], loads[i], parts_per_pound) }
+
+    invariant if every it in bodies { it.weight >= 0 } {
+      every load in loads { load >= 0 }
+    }
 
     // Each load is what the bodies so far have passed to it.
     invariant every i in 0..=bodies.size { loads[i] == passed_to(i, bodies, shares, index) }

@@ -1,6 +1,6 @@
 // Finds what rests on what in a bag, what load reaches each thing, and what that crushes.
 import ./bags { Bag }
-import ./flow { Body }
+import ./flow { Body, Flow }
 import ./items { Item }
 import ./pieces { Piece }
 import ./resting { cells_on, cells_on_floor, resting_cells }
@@ -35,22 +35,114 @@ pub fn Pounds.figure(self) -> Text {
   if tenths % 10 == 0 { "{tenths / 10}" } else { "{tenths / 10}.{tenths % 10}" }
 }
 
+// Contents add to the weight of their holder.
+pub spec fn full_weight(piece: Piece) -> Int {
+  piece.item().weight + if piece.inside is some(contents) { contents.weight } else { 0 }
+}
+
+// All that a piece has to pass down, in parts of a pound.
+spec fn Loads.burden(self, piece: Piece) -> Int {
+  load = @reaching(piece.item())
+  full_weight(piece) * load.parts_per_pound + load.parts
+}
+
+// What it passes down through each of its cells that rests on something.
+spec fn Loads.share(self, piece: Piece, bag: Bag) -> Int {
+  @burden(piece) / max(resting_cells(piece, bag), 1)
+}
+
+spec fn Loads.passed(self, upper: Piece, lower: Piece, bag: Bag) -> Int {
+  @share(upper, bag) * cells_on(upper, lower)
+}
+
+spec fn Loads.passed_onto(self, lower: Piece, bag: Bag) -> Int {
+  bag.pieces.sum(upper => @passed(upper, lower, bag))
+}
+
+// Each piece shares out all its burden, with nothing lost to rounding, and its load is just what
+// the others pass to it. All are counted in the same parts of a pound.
+spec fn Loads.follow(self, bag: Bag) -> Bool {
+  every piece in bag.pieces {
+    load = @reaching(piece.item())
+    @share(piece, bag) * resting_cells(piece, bag) == @burden(piece)
+      and load.parts == @passed_onto(piece, bag)
+      and load.parts >= 0
+      and (every other in bag.pieces {
+        @reaching(other.item()).parts_per_pound == load.parts_per_pound
+      })
+  }
+}
+
 pub fn Loads.new(bag: Bag) -> Loads {
-  pile = top_down(standings(bag))
-  passed = flow.pass_down(pile.map(standing => body_of(standing, pile)))
+  claim result.follow(bag)
+
+  // No load reaches a thing that's inside another, or that isn't in the bag.
+  claim every item: Item {
+    (any piece in bag.pieces { piece.item() == item }) or result.reaching(item).parts == 0
+  }
+
+  pile = pile_of(bag)
+  bodies = pile.map(standing => body_of(standing, pile))
+  prove are_bodies(bodies, pile, bag)
+  passed = flow.pass_down(bodies)
   parts_per_pound = passed.parts_per_pound
 
   var borne = Map<Item, Pounds>(), presses = List<Press>()
   for index, standing in pile {
+    invariant every i in 0..index {
+      borne.get(pile[i].piece.item()) == Pounds { parts: passed.loads[i], parts_per_pound }
+    }
+
+    invariant every item, _ in borne {
+      any piece in bag.pieces { piece.item() == item }
+    }
+
     borne[standing.piece.item()] = Pounds { parts: passed.loads[index], parts_per_pound }
     share = Pounds { parts: passed.shares[index], parts_per_pound }
     presses += presses_of(standing.feet, share)
   }
 
-  Loads { borne, presses }
+  loads = Loads { borne, presses }
+  proof flow_follows_bag(loads, bag, pile, bodies, passed)
+  loads
 }
 
-// No load reaches a thing that's inside another, or that isn't in the bag.
+// Nothing bears a load unless something lies on it, and nothing is let off if something does.
+pub proof fn is_loaded_just_from_above(bag: Bag, lower: Piece) {
+  require Loads(bag) returns _ and bag.pieces.has(lower)
+  claim (Loads(bag).reaching(lower.item()).parts > 0)
+    == (any upper in bag.pieces { cells_on(upper, lower) > 0 })
+
+  loads = Loads(bag)
+  prove every upper in bag.pieces {
+    (loads.passed(upper, lower, bag) > 0) == (cells_on(upper, lower) > 0)
+      and loads.passed(upper, lower, bag) >= 0
+  } by {
+    share_is_positive(loads, bag, upper)
+  }
+
+  sum_of_nonnegatives(bag.pieces, upper => loads.passed(upper, lower, bag))
+  prove loads.reaching(lower.item()).parts == loads.passed_onto(lower, bag)
+}
+
+// A piece's only support bears all of it: its own weight, its contents and its load.
+pub proof fn only_support_bears_all(bag: Bag, upper: Piece, lower: Piece) {
+  require Loads(bag) returns _ and bag.pieces.has(upper) and bag.pieces.has(lower)
+  require cells_on(upper, lower) == resting_cells(upper, bag)
+
+  spec load = Loads(bag).reaching(lower.item())
+  spec weight = upper.item().weight + (upper.inside?.weight else 0)
+  claim load.parts >= weight * load.parts_per_pound + Loads(bag).reaching(upper.item()).parts
+
+  loads = Loads(bag)
+  prove every other in bag.pieces { loads.passed(other, lower, bag) >= 0 } by {
+    share_is_positive(loads, bag, other)
+  }
+
+  sum_of_nonnegatives(bag.pieces, other => loads.passed(other, lower, bag))
+  prove loads.passed_onto(lower, bag) >= loads.passed(upper, lower, bag)
+}
+
 pub fn Loads.reaching(self, item: Item) -> Pounds { @borne.get(item) else Pounds { parts: 0 } }
 
 pub fn Loads.crushes(self, item: Item) -> Bool {
@@ -73,6 +165,16 @@ pub fn Loads.crushed(self) -> List<Item> {
 pub fn bottom_up(bag: Bag) -> List<Piece> {
   highest_first = standings(bag).sorted_by(standing => standing.piece.at.y)
   top_down(highest_first).map(standing => standing.piece).reversed()
+}
+
+fn pile_of(bag: Bag) -> List<Standing> {
+  claim is_pile(result, bag)
+
+  found = standings(bag)
+  spec unordered = found
+  pile = top_down(found)
+  proof any_order_is_a_pile(pile, unordered, bag)
+  pile
 }
 
 fn standings(bag: Bag) -> List<Standing> {
@@ -159,7 +261,7 @@ fn bears_any(item: Item, others: [Standing]) -> Bool {
 
 fn body_of(standing: Standing, pile: [Standing]) -> Body {
   proved require pile.all_distinct(it => it.piece.item())
-  claim result.weight == standing.piece.weight() and result.feet.size == standing.feet.size
+  claim result.weight == full_weight(standing.piece) and result.feet.size == standing.feet.size
   claim every index in 0..pile.size {
     result.feet.count(foot => foot == index) == feet_on(standing.feet, pile[index].piece.item())
   }

@@ -17,3 +17,109 @@ spec fn are_feet(feet: [Foot], piece: Piece, bag: Bag) -> Bool {
 }
 
 spec fn feet_on(feet: [Foot], support: Item?) -> Int { feet.count(foot => foot.support == support) }
+
+// The pile has each of the bag's pieces once, with its feet.
+spec fn is_pile(pile: [Standing], bag: Bag) -> Bool {
+  is_permutation(pile.map(it => it.piece), bag.pieces)
+    and pile.all_distinct(it => it.piece.item())
+    and (every it in pile {
+      bag.pieces.has(it.piece) and are_feet(it.feet, it.piece, bag)
+    })
+    and (every piece in bag.pieces {
+      any it in pile { it.piece == piece }
+    })
+}
+
+proof fn any_order_is_a_pile(pile: [Standing], found: [Standing], bag: Bag) {
+  require is_permutation(pile, found) and found.map(it => it.piece) == bag.pieces
+  require every it in found { are_feet(it.feet, it.piece, bag) }
+  claim is_pile(pile, bag)
+
+  permutation_map(pile, found, it => it.piece)
+  permutation_distinct(pile, found, it => it.piece.item())
+  permutation_has_same_items(pile, found)
+}
+
+// Each body weighs what its piece does, and has a foot for each of its cells that rests on
+// something.
+spec fn are_bodies(bodies: [Body], pile: [Standing], bag: Bag) -> Bool {
+  bodies.size == pile.size
+    and (every i in 0..pile.size {
+      bodies[i].weight == full_weight(pile[i].piece)
+        and bodies[i].feet.size == resting_cells(pile[i].piece, bag)
+        and (every j in 0..pile.size {
+          bodies[i].feet.count(foot => foot == j) == cells_on(pile[i].piece, pile[j].piece)
+        })
+    })
+}
+
+proof fn share_is_exact(loads: Loads, piece: Piece, bag: Bag, share: Int) {
+  require resting_cells(piece, bag) > 0 and share * resting_cells(piece, bag) == loads.burden(piece)
+  claim loads.share(piece, bag) == share
+}
+
+// What the flow passes to a body is what the pieces pass to that body's piece.
+proof fn passed_by_pieces(
+  loads: Loads,
+  bag: Bag,
+  pile: [Standing],
+  bodies: [Body],
+  shares: [Int],
+  target: Int,
+  count: Int,
+) {
+  require 0 <= target < pile.size and 0 <= count <= pile.size and shares.size == pile.size
+  require are_bodies(bodies, pile, bag)
+  require every i in 0..pile.size { shares[i] == loads.share(pile[i].piece, bag) }
+  claim flow.passed_to(target, bodies, shares, count)
+    == pile[..count].sum(it => loads.passed(it.piece, pile[target].piece, bag))
+
+  if count > 0 {
+    passed_by_pieces(loads, bag, pile, bodies, shares, target, count - 1)
+  }
+}
+
+proof fn passed_in_any_order(loads: Loads, bag: Bag, pile: [Standing], lower: Piece) {
+  require is_permutation(pile.map(it => it.piece), bag.pieces)
+  claim pile.sum(it => loads.passed(it.piece, lower, bag)) == loads.passed_onto(lower, bag)
+
+  permutation_sum(pile.map(it => it.piece), bag.pieces, upper => loads.passed(upper, lower, bag))
+}
+
+// Loads that are copied from a balanced flow follow the bag that the flow's bodies came from.
+proof fn flow_follows_bag(loads: Loads, bag: Bag, pile: [Standing], bodies: [Body], passed: Flow) {
+  require is_pile(pile, bag) and are_bodies(bodies, pile, bag)
+  require passed.loads.size == pile.size + 1 and passed.shares.size == pile.size
+  require every i in 0..pile.size {
+    bodies[i].feet.size > 0
+      and flow.is_balanced(bodies[i], passed.shares[i], passed.loads[i], passed.parts_per_pound)
+      and passed.loads[i] == flow.passed_to(i, bodies, passed.shares, pile.size)
+      and passed.loads[i] >= 0
+      and loads.reaching(pile[i].piece.item()).parts == passed.loads[i]
+      and loads.reaching(pile[i].piece.item()).parts_per_pound == passed.parts_per_pound
+  }
+
+  claim loads.follow(bag)
+
+  prove every i in 0..pile.size { passed.shares[i] == loads.share(pile[i].piece, bag) } by {
+    share_is_exact(loads, pile[i].piece, bag, passed.shares[i])
+  }
+
+  prove every i in 0..pile.size { passed.loads[i] == loads.passed_onto(pile[i].piece, bag) } by {
+    passed_by_pieces(loads, bag, pile, bodies, passed.shares, i, pile.size)
+    passed_in_any_order(loads, bag, pile, pile[i].piece)
+  }
+}
+
+proof fn share_is_positive(loads: Loads, bag: Bag, piece: Piece) {
+  require loads.follow(bag) and bag.pieces.has(piece)
+  claim loads.share(piece, bag) > 0
+
+  prove loads.burden(piece) > 0
+}
+
+proof fn sum_of_nonnegatives(pieces: [Piece], amount: fn(Piece) -> Int) {
+  require every piece in pieces { amount(piece) >= 0 }
+  claim every piece in pieces { pieces.sum(amount) >= amount(piece) }
+  claim pieces.sum(amount) == 0 or (any piece in pieces { amount(piece) > 0 })
+}
