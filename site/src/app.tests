@@ -12,6 +12,24 @@ test "the pack shows each load, each limit, and what's passed down" {
   expect tab.texts(css(".arrow")) == ["8", "9", "10", "6"]
 }
 
+test "weight that's split is shown as an arrow over each support" {
+  tab = open_tab("/")
+  tab.click("Tip out")
+  handle(tab, :blanket, "enter")
+  handle(tab, :bottle, "right right enter")
+  handle(tab, :flail, "f enter")
+
+  // The flail's 5 pounds rest on two cells of the blanket and one of the bottle, which weigh 2
+  // each.
+  expect tab.texts(css(".tag")) == ["3.4/14", "0/30", "1.7/3"]
+  expect tab.count(css(".arrow")) == 4
+  for (x, y, figure) in [
+    (178, 200, "3.4"), (278, 200, "1.7"), (178, 400, "5.4"), (278, 400, "3.7"),
+  ] {
+    expect tab.attribute(css(".arrow", text: figure), "transform") == "translate({x} {y})"
+  }
+}
+
 test "the largest pack fits a phone, and a card can be dragged up into it" {
   tab = open_blank_tab()
   tab.add_touch_screen()

@@ -40,6 +40,48 @@ test "contents weigh on what's under their holder, and bear nothing themselves" 
 
 test "an empty bag has no loads" { expect Loads(bag_of(3, 3, [])).presses.is_empty() }
 
+// Each arrow's column, row and figure.
+fn arrows(bag: Bag) -> List<Text> {
+  Loads(bag).presses.map(it => "{it.cell.x},{it.cell.y}: {it.amount.figure()}").sorted()
+}
+
+test "each support gets an arrow with its part of the weight" {
+  bag = bag_of(3, 3, [
+    piece(:blanket_folded, 0, 1), piece(:bottle_upright, 2, 1), piece(:gold_lined_up, 0, 0),
+  ])
+
+  // The gold's 8 pounds split into 16/3 and 8/3, and each support adds 2 of its own.
+  expect arrows(bag) == ["1,0: 5.4", "1,2: 7.4", "2,0: 2.7", "2,2: 4.7"]
+}
+
+test "contents are split with their holder, between the floor and a support" {
+  bag = bag_of(4, 2, [piece(:sock_lying, 2, 1), piece(:pot_handle_out, 0, 0, inside: :ingot)])
+
+  // The pot and its ingot weigh 11. A third of that is on the handle, which lies on a sock of 1.
+  expect arrows(bag) == ["1,1: 7.4", "2,0: 3.7", "3,1: 4.7"]
+}
+
+test "weight that's split between two supports meets again under them" {
+  bag = bag_of(3, 4, [
+    piece(:books_lined_up, 0, 3), piece(:sock_upright, 0, 1), piece(:lantern_upright, 2, 1),
+    piece(:cheese_wedges, 0, 0),
+  ])
+  expect arrows(bag) == ["0,0: 1.5", "0,2: 2.5", "1,3: 11", "2,0: 1.5", "2,2: 3.5"]
+}
+
+test "a figure is rounded up to the next tenth, and no further" {
+  (parts, parts_per_pound, figure) = each(
+    (0, 7, "0"),
+    (1, 1000, "0.1"),
+    (1, 10, "0.1"),
+    (3000, 1000, "3"),
+    (3001, 1000, "3.1"),
+    (299, 100, "3"),
+    (41, 4, "10.3"),
+  )
+  expect Pounds { parts, parts_per_pound }.figure() == figure
+}
+
 // A slow, plain model, which works upward from one piece and needs no order.
 fn modeled_load(bag: Bag, lower: Piece) -> F64 {
   var load = 0.0
@@ -64,4 +106,29 @@ test "loads and crushing match the plain model in any jumble" (seed: Int) {
     expect (F64(found.parts) / F64(found.parts_per_pound) - expected).abs() < 1e-9
     expect loads.crushed().has(lower.item()) == (expected > F64(lower.item().limit) + 1e-9)
   }
+}
+
+test "each piece has one arrow for each support, with the plain model's figure" (seed: Int) {
+  bag = jumble(seed)
+  presses = Loads(bag).presses
+  var contacts = 0
+  for upper in bag.pieces {
+    on_floor = upper.cells().filter(cell => cell.y == bag.room.height - 1)
+    on_others = bag.pieces
+      .filter(it => it != upper)
+      .map(lower => upper.cells().filter(cell => lower.covers(cell.below())))
+    groups = (on_others + [on_floor]).filter(cells => not cells.is_empty())
+    burden = F64(upper.items().sum(item => item.weight)) + modeled_load(bag, upper)
+    for cells in groups {
+      found = presses.filter(press => cells.has(press.cell))
+      expect found.size == 1
+      expected = burden * F64(cells.size) / F64(groups.sum(group => group.size))
+      expect (F64(found[0].amount.parts) / F64(found[0].amount.parts_per_pound) - expected).abs()
+        < 1e-9
+    }
+
+    contacts += groups.size
+  }
+
+  expect presses.size == contacts
 }
