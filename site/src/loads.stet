@@ -28,7 +28,11 @@ pub fn Pounds.exceeds(self, limit: Int) -> Bool {
 }
 
 // This rounds up, so that a load just over a limit of 3 isn't shown as 3.
-pub fn Pounds.tenths(self) -> Int { (@parts * 10).ceil_div(@parts_per_pound) }
+pub fn Pounds.tenths(self) -> Int {
+  claim (result - 1) * @parts_per_pound < @parts * 10 <= result * @parts_per_pound
+
+  (@parts * 10).ceil_div(@parts_per_pound)
+}
 
 pub fn Pounds.figure(self) -> Text {
   tenths = @tenths()
@@ -36,7 +40,7 @@ pub fn Pounds.figure(self) -> Text {
 }
 
 // Contents add to the weight of their holder.
-pub spec fn full_weight(piece: Piece) -> Int {
+spec fn full_weight(piece: Piece) -> Int {
   piece.item().weight + if piece.inside is some(contents) { contents.weight } else { 0 }
 }
 
@@ -73,8 +77,32 @@ spec fn Loads.follow(self, bag: Bag) -> Bool {
   }
 }
 
+// Whether the press is on a resting cell of the piece, and has a share for each cell of the piece
+// that rests on the same support.
+spec fn is_press(press: Press, upper: Piece, share: Int, bag: Bag) -> Bool {
+  (cell, parts) = (press.cell, press.amount.parts)
+  is_onto_floor = resting.lies_on_floor(cell, bag) and parts == share * cells_on_floor(upper, bag)
+  is_onto_piece = any lower in bag.pieces {
+    lower.item() != upper.item()
+      and resting.lies_on(cell, lower)
+      and parts == share * cells_on(upper, lower)
+  }
+
+  upper.cells().has(cell) and (is_onto_floor or is_onto_piece)
+}
+
+spec fn Loads.is_press_of(self, upper: Piece, press: Press, bag: Bag) -> Bool {
+  is_press(press, upper, @share(upper, bag), bag)
+    and press.amount.parts_per_pound == @reaching(upper.item()).parts_per_pound
+}
+
 pub fn Loads.new(bag: Bag) -> Loads {
   claim result.follow(bag)
+
+  // An arrow shows all that a piece passes to what's under the arrow.
+  claim every press in result.presses {
+    any upper in bag.pieces { result.is_press_of(upper, press, bag) }
+  }
 
   // No load reaches a thing that's inside another, or that isn't in the bag.
   claim every item: Item {
@@ -97,9 +125,19 @@ pub fn Loads.new(bag: Bag) -> Loads {
       any piece in bag.pieces { piece.item() == item }
     }
 
+    invariant every press in presses {
+      press.amount.parts_per_pound == parts_per_pound
+        and (any i in 0..index { is_press(press, pile[i].piece, passed.shares[i], bag) })
+    }
+
     borne[standing.piece.item()] = Pounds { parts: passed.loads[index], parts_per_pound }
     share = Pounds { parts: passed.shares[index], parts_per_pound }
-    presses += presses_of(standing.feet, share)
+    more = presses_of(standing.feet, share)
+    prove every press in more { is_press(press, standing.piece, share.parts, bag) } by {
+      feet_give_press(press, standing, share.parts, bag)
+    }
+
+    presses += more
   }
 
   loads = Loads { borne, presses }
@@ -213,6 +251,7 @@ fn feet_of(piece: Piece, owners: Map<Cell, Item>, bag: Bag) -> List<Foot> {
   var feet = List<Foot>()
   cells = piece.cells()
   for at, cell in cells {
+    invariant every foot in feet { is_foot(foot, piece, bag) }
     invariant feet.size == cells[..at].count(it => resting.is_resting(it, piece, bag))
     invariant feet_on(feet, none) == cells[..at].count(it => resting.lies_on_floor(it, bag))
     invariant every lower in bag.pieces {
@@ -231,8 +270,24 @@ fn feet_of(piece: Piece, owners: Map<Cell, Item>, bag: Bag) -> List<Foot> {
 }
 
 fn presses_of(feet: [Foot], share: Pounds) -> List<Press> {
+  claim every press in result {
+    press.amount.parts_per_pound == share.parts_per_pound
+      and is_press_through(feet, press, share.parts)
+  }
+
   var touching = Map<Item?, List<Cell>>()
-  for foot in feet { touching.get_or_insert(foot.support, []).push(foot.cell) }
+  for at, foot in feet {
+    invariant every support: Item? {
+      (touching.get(support)?.size else 0) == feet_on(feet[..at], support)
+    }
+
+    invariant every support, cells in touching {
+      every cell in cells { feet.has(Foot { cell, support }) }
+    }
+
+    touching.get_or_insert(foot.support, []).push(foot.cell)
+  }
+
   touching.values().map(cells => Press {
     cell: cells[cells.size / 2],
     amount: Pounds { ..share, parts: share.parts * cells.size },

@@ -10,8 +10,20 @@ spec fn are_owners(owners: Map<Cell, Item>, pieces: [Piece]) -> Bool {
     })
 }
 
+spec fn is_foot(foot: Foot, piece: Piece, bag: Bag) -> Bool {
+  is_on_floor = foot.support is none and resting.lies_on_floor(foot.cell, bag)
+  is_on_piece = any lower in bag.pieces {
+    foot.support == lower.item()
+      and lower.item() != piece.item()
+      and resting.lies_on(foot.cell, lower)
+  }
+
+  piece.cells().has(foot.cell) and (is_on_floor or is_on_piece)
+}
+
 spec fn are_feet(feet: [Foot], piece: Piece, bag: Bag) -> Bool {
   feet.size == resting_cells(piece, bag)
+    and (every foot in feet { is_foot(foot, piece, bag) })
     and feet_on(feet, none) == cells_on_floor(piece, bag)
     and (every lower in bag.pieces { feet_on(feet, lower.item()) == cells_on(piece, lower) })
 }
@@ -100,6 +112,7 @@ proof fn flow_follows_bag(loads: Loads, bag: Bag, pile: [Standing], bodies: [Bod
   }
 
   claim loads.follow(bag)
+  claim every i in 0..pile.size { passed.shares[i] == loads.share(pile[i].piece, bag) }
 
   prove every i in 0..pile.size { passed.shares[i] == loads.share(pile[i].piece, bag) } by {
     share_is_exact(loads, pile[i].piece, bag, passed.shares[i])
@@ -122,4 +135,16 @@ proof fn sum_of_nonnegatives(pieces: [Piece], amount: fn(Piece) -> Int) {
   require every piece in pieces { amount(piece) >= 0 }
   claim every piece in pieces { pieces.sum(amount) >= amount(piece) }
   claim pieces.sum(amount) == 0 or (any piece in pieces { amount(piece) > 0 })
+}
+
+spec fn is_press_through(feet: [Foot], press: Press, share: Int) -> Bool {
+  any foot in feet {
+    press.cell == foot.cell and press.amount.parts == share * feet_on(feet, foot.support)
+  }
+}
+
+proof fn feet_give_press(press: Press, standing: Standing, share: Int, bag: Bag) {
+  require are_feet(standing.feet, standing.piece, bag)
+    and is_press_through(standing.feet, press, share)
+  claim is_press(press, standing.piece, share, bag)
 }
