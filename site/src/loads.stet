@@ -63,6 +63,10 @@ spec fn Loads.passed_onto(self, lower: Piece, bag: Bag) -> Int {
   bag.pieces.sum(upper => @passed(upper, lower, bag))
 }
 
+spec fn Loads.passed_onto_floor(self, bag: Bag) -> Int {
+  bag.pieces.sum(piece => @share(piece, bag) * cells_on_floor(piece, bag))
+}
+
 // Each piece shares out all its burden, with nothing lost to rounding, and its load is just what
 // the others pass to it. All are counted in the same parts of a pound.
 spec fn Loads.follow(self, bag: Bag) -> Bool {
@@ -99,6 +103,12 @@ spec fn Loads.is_press_of(self, upper: Piece, press: Press, bag: Bag) -> Bool {
 pub fn Loads.new(bag: Bag) -> Loads {
   claim result.follow(bag)
 
+  // No weight is lost or invented: the floor bears just what was packed.
+  claim every piece in bag.pieces {
+    result.passed_onto_floor(bag)
+      == bag.pieces.sum(it => full_weight(it)) * result.reaching(piece.item()).parts_per_pound
+  }
+
   // An arrow shows all that a piece passes to what's under the arrow.
   claim every press in result.presses {
     any upper in bag.pieces { result.is_press_of(upper, press, bag) }
@@ -111,6 +121,7 @@ pub fn Loads.new(bag: Bag) -> Loads {
 
   pile = pile_of(bag)
   bodies = pile.map(standing => body_of(standing, pile))
+  prove every it in pile { has_supports_in(pile, it.feet) }
   prove are_bodies(bodies, pile, bag)
   passed = flow.pass_down(bodies)
   parts_per_pound = passed.parts_per_pound
@@ -142,6 +153,7 @@ pub fn Loads.new(bag: Bag) -> Loads {
 
   loads = Loads { borne, presses }
   proof flow_follows_bag(loads, bag, pile, bodies, passed)
+  proof floor_bears_all(loads, bag, pile, bodies, passed.shares)
   loads
 }
 
@@ -319,6 +331,10 @@ fn body_of(standing: Standing, pile: [Standing]) -> Body {
   claim result.weight == full_weight(standing.piece) and result.feet.size == standing.feet.size
   claim every index in 0..pile.size {
     result.feet.count(foot => foot == index) == feet_on(standing.feet, pile[index].piece.item())
+  }
+
+  claim if has_supports_in(pile, standing.feet) {
+    result.feet.count(foot => foot == pile.size) == feet_on(standing.feet, none)
   }
 
   feet =

@@ -52,6 +52,12 @@ proof fn any_order_is_a_pile(pile: [Standing], found: [Standing], bag: Bag) {
   permutation_has_same_items(pile, found)
 }
 
+spec fn has_supports_in(pile: [Standing], feet: [Foot]) -> Bool {
+  every foot in feet {
+    foot.support is none or (any it in pile { it.piece.item() == foot.support })
+  }
+}
+
 // Each body weighs what its piece does, and has a foot for each of its cells that rests on
 // something.
 spec fn are_bodies(bodies: [Body], pile: [Standing], bag: Bag) -> Bool {
@@ -59,6 +65,7 @@ spec fn are_bodies(bodies: [Body], pile: [Standing], bag: Bag) -> Bool {
     and (every i in 0..pile.size {
       bodies[i].weight == full_weight(pile[i].piece)
         and bodies[i].feet.size == resting_cells(pile[i].piece, bag)
+        and bodies[i].feet.count(foot => foot == pile.size) == cells_on_floor(pile[i].piece, bag)
         and (every j in 0..pile.size {
           bodies[i].feet.count(foot => foot == j) == cells_on(pile[i].piece, pile[j].piece)
         })
@@ -135,6 +142,36 @@ proof fn sum_of_nonnegatives(pieces: [Piece], amount: fn(Piece) -> Int) {
   require every piece in pieces { amount(piece) >= 0 }
   claim every piece in pieces { pieces.sum(amount) >= amount(piece) }
   claim pieces.sum(amount) == 0 or (any piece in pieces { amount(piece) > 0 })
+}
+
+proof fn passed_to_floor(
+  loads: Loads,
+  bag: Bag,
+  pile: [Standing],
+  bodies: [Body],
+  shares: [Int],
+  count: Int,
+) {
+  require 0 <= count <= pile.size and shares.size == pile.size and are_bodies(bodies, pile, bag)
+  require every i in 0..pile.size { shares[i] == loads.share(pile[i].piece, bag) }
+  claim flow.passed_to(pile.size, bodies, shares, count)
+    == pile[..count].sum(it => loads.share(it.piece, bag) * cells_on_floor(it.piece, bag))
+  claim bodies[..count].sum(body => body.weight) == pile[..count].sum(it => full_weight(it.piece))
+
+  if count > 0 { passed_to_floor(loads, bag, pile, bodies, shares, count - 1) }
+}
+
+// The flow's totals, of weight and of what reaches the floor, are the bag's.
+proof fn floor_bears_all(loads: Loads, bag: Bag, pile: [Standing], bodies: [Body], shares: [Int]) {
+  require is_pile(pile, bag) and shares.size == pile.size and are_bodies(bodies, pile, bag)
+  require every i in 0..pile.size { shares[i] == loads.share(pile[i].piece, bag) }
+  claim flow.passed_to(pile.size, bodies, shares, pile.size) == loads.passed_onto_floor(bag)
+  claim bodies.sum(body => body.weight) == bag.pieces.sum(it => full_weight(it))
+
+  pieces = pile.map(it => it.piece)
+  passed_to_floor(loads, bag, pile, bodies, shares, pile.size)
+  permutation_sum(pieces, bag.pieces, it => loads.share(it, bag) * cells_on_floor(it, bag))
+  permutation_sum(pieces, bag.pieces, it => full_weight(it))
 }
 
 spec fn is_press_through(feet: [Foot], press: Press, share: Int) -> Bool {
