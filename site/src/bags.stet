@@ -141,7 +141,7 @@ pub fn Bag.items(self) -> List<Item> {
 pub fn Bag.has(self, item: Item) -> Bool {
   claim result == is_among(@pieces, item)
 
-  @items().has(item)
+  @pieces.any(piece => piece.has(item))
 }
 
 pub fn Bag.piece_of(self, item: Item) -> Piece? {

@@ -25,13 +25,12 @@ pub fn Deal.solved_by(take solution: Bag) -> Deal? {
 pub fn Deal.items(self) -> List<Item> {
   claim every item: Item { result.has(item) == @solution.has(item) }
 
-  packed = @solution.items()
-  Item.all.filter(item => packed.has(item))
+  Item.all.filter(item => @solution.has(item))
 }
 
 // Walking home with a deal's solution earns all three stars.
 pub proof fn solution_is_flawless(deal: Deal) {
-  require deal.items() returns _ and outcomes.after_walk(deal.items(), deal.solution) returns _
+  require outcomes.after_walk(deal.items(), deal.solution) returns _
   require Loads(deal.solution).crushed() returns _
   require every item: Item { Loads(deal.solution).crushes(item) returns _ }
   claim outcomes.ending(outcomes.after_walk(deal.items(), deal.solution), false).stars == 3
@@ -46,18 +45,50 @@ pub proof fn solution_is_flawless(deal: Deal) {
 
 // Places the lowest piece of the solution that isn't in place yet, and takes out what's in its way.
 pub fn Deal.hint(self, bag: Bag) -> Hint? {
+  // Whatever a player has done with the bag, there's a hint until all the solution is in place.
+  claim if bag.room == @solution.room {
+    (result is none) == (every it in @solution.pieces { is_in_place(it, bag) })
+  }
+
+  // A hint puts in a piece of the solution, and brings in nothing else.
+  claim if result is some(hint) {
+    @solution.pieces.has(hint.piece)
+      and hint.bag.keeps(hint.piece)
+      and hint.bag.room == bag.room
+      and (every item: Item {
+        if hint.bag.has(item) { bag.has(item) or hint.piece.has(item) }
+      })
+  }
+
   piece = try loads.bottom_up(@solution).first_where(it => not is_in_place(it, bag))
   var cleared = bag
-  while in_the_way(piece, cleared) is some(item) { cleared = cleared.without(item) }
+  while in_the_way(piece, cleared) is some(item) {
+    invariant cleared.room == bag.room
+    invariant every other: Item {
+      if cleared.has(other) { bag.has(other) }
+    }
+
+    cleared = cleared.without(item)
+  }
+
   Hint { piece, bag: try cleared.placing(piece) }
 }
 
 fn in_the_way(piece: Piece, bag: Bag) -> Item? {
+  claim (result is none)
+    == (every it in bag.pieces { it.item() == piece.item() or not it.overlaps(piece) })
+
   bag.pieces.first_where(other => other.item() != piece.item() and other.overlaps(piece))?.item()
 }
 
 // This compares cells, since a piece may look the same after a turn.
 fn is_in_place(piece: Piece, bag: Bag) -> Bool {
+  claim result == (any it in bag.pieces {
+    it.item() == piece.item()
+      and it.inside == piece.inside
+      and (every cell in it.cells() { piece.covers(cell) })
+  })
+
   packed = bag.piece_of(piece.item()) else return false
   packed.inside == piece.inside and packed.cells().all(cell => piece.covers(cell))
 }

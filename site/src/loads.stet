@@ -213,6 +213,8 @@ pub fn Loads.crushed(self) -> List<Item> {
 
 // The bag's pieces in an order that they could be packed in, each after all that it rests on.
 pub fn bottom_up(bag: Bag) -> List<Piece> {
+  claim every piece: Piece { result.has(piece) == bag.pieces.has(piece) }
+
   highest_first = standings(bag).sorted_by(standing => standing.piece.at.y)
   top_down(highest_first).map(standing => standing.piece).reversed()
 }
