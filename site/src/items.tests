@@ -28,6 +28,11 @@ test "a hollow has as many cells as whatever it can hold" {
   }
 }
 
+test "a thing of two cells is either upright or lying" {
+  item = each(Item.all.filter(it => it.size == 2))
+  expect item.forms().map(form => Text(form.picture)).sorted() == ["##", "#/#"]
+}
+
 test "a boot holds a bottle, but not bread, and not once it's folded" {
   expect Form.boot_open.can_hold(:bottle)
   expect not Form.boot_open.can_hold(:bread)

@@ -72,13 +72,20 @@ pub fn Piece.lowered(self) -> Piece {
 
 // A small thing's two forms are upright and lying, so turning it changes its form.
 pub fn Piece.turned(self) -> Piece {
+  // A turn never changes what a thing is, or spills it.
+  claim result.item() == @item()
+  claim if @fits_contents() { result.inside == @inside and result.fits_contents() }
+
   if @item().is_small() { return @reshaped(@form.next()) }
   Piece { ..self, turns: (@turns + 1) % 4 }
 }
 
 // The contents fall out if the new form has no hollow.
 pub fn Piece.reshaped(self, form: Form) -> Piece {
-  claim result.fits_contents()
+  claim result.fits_contents() and result.form == form
+  claim every item: Item {
+    (result.inside == item) == (@inside == item and form.can_hold(item))
+  }
 
   inside = if @inside is some(item) and form.can_hold(item) { @inside } else { none }
   Piece { form, at: @at, inside }
