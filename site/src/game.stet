@@ -43,6 +43,14 @@ pub live is_solved = @fates.all(outcome => outcome.fate == :intact)
 pub live can_undo = @history.can_undo()
 pub live can_redo = @history.can_redo()
 
+// The bag is this pack's, and neither it nor the hand ever has a thing that wasn't dealt.
+tested claim @bag.room == @quest.deal.solution.room
+tested claim @bag.items().all(item => @quest.deal.solution.has(item))
+
+tested claim if @hand is some(hand) {
+  hand.piece.fits_contents() and hand.piece.items().all(item => @quest.deal.solution.has(item))
+}
+
 // The address always names the pack, so that it can be shared.
 task follow_address {
   restart on @number_in_address
@@ -64,6 +72,7 @@ fn open(number: Number) {
   @saved.change(it => it.latest = number)
 }
 
+// This replaces what another tab has saved for the pack, so it's only for a real move.
 fn save() {
   (number, attempt) = (@quest.number, Attempt { pieces: @bag.pieces, had_hint: @had_hint })
   @saved.change(it => it.attempts[number] = attempt)
@@ -150,13 +159,15 @@ pub fn take_hint() {
 
 pub fn step_back() {
   put_back()
-  if @history.undo(edit @bag) { @news = "Undone." }
+  if not @history.undo(edit @bag) { return }
+  @news = "Undone."
   save()
 }
 
 pub fn step_forward() {
   put_back()
-  if @history.redo(edit @bag) { @news = "Redone." }
+  if not @history.redo(edit @bag) { return }
+  @news = "Redone."
   save()
 }
 
@@ -171,9 +182,10 @@ pub fn come_back() { @has_set_off = false }
 
 fn change(take after: Bag, take sentence: Text) {
   put_back()
-  if Set.of(after.pieces) != Set.of(@bag.pieces) { @history.record(@bag) }
+  is_move = Set.of(after.pieces) != Set.of(@bag.pieces)
+  if is_move { @history.record(@bag) }
   @bag = after
   @news = sentence
   sounds.play(if @overloaded.is_empty() { :thud } else { :creak })
-  save()
+  if is_move { save() }
 }

@@ -31,7 +31,42 @@ test "a reload doesn't forget a hint" with test_tabs {
   expect tab.name_of(css(".verdict .rating")) == "2 of 3 stars"
 }
 
+test "a hint stays with its own pack, through a visit to another" with test_tabs {
+  tab = open_tab("/?pack=2")
+  for _ in 0..4 { tab.click("Hint") }
+  for (number, stars) in [(1, 3), (2, 2)] {
+    tab.click("Packs")
+    tab.click(css("a[href='?pack={number}']"))
+    if number == 1 { solve_first_pack(tab) }
+    tab.click("Walk home")
+    tab.click("Hurry")
+    expect tab.name_of(css(".verdict .rating")) == "{stars} of 3 stars"
+    tab.click("Back to the pack")
+  }
+}
+
+test "if two tabs play the same pack, the later move is kept" with test_tabs {
+  set_time_limit(120s)
+  (first, second) = (open_tab("/?pack=1"), open_tab("/?pack=1"))
+  solve_first_pack(first)
+  handle(second, :bottle, "backspace")
+  first.reload()
+  expect first.texts(css(".tally")) == ["2 of 4 packed"]
+}
+
+test "what moves nothing in one tab doesn't replace the moves in another" with test_tabs {
+  set_time_limit(120s)
+  (first, second) = (open_tab("/?pack=1"), open_tab("/?pack=1"))
+  solve_first_pack(first)
+
+  // These undo nothing, redo nothing, and drop the blanket where it was.
+  handle(second, :blanket, each("ctrl+z", "ctrl+shift+z", "enter"))
+  first.reload()
+  expect first.texts(css(".tally")) == ["4 of 4 packed"]
+}
+
 test "two tabs keep each other's packs and stars" with test_tabs {
+  set_time_limit(120s)
   (first, second) = (open_tab("/?pack=1"), open_tab("/?pack=2"))
   solve_first_pack(first)
   for _ in 0..4 { second.click("Hint") }
