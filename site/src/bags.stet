@@ -77,12 +77,12 @@ pub spec fn Bag.keeps(self, piece: Piece) -> Bool {
 }
 
 // The piece once the item has been taken out of its hollow, if that's where it was.
-pub spec fn emptied_of(piece: Piece, item: Item) -> Piece {
+spec fn emptied_of(piece: Piece, item: Item) -> Piece {
   if piece.inside == item { Piece { ..piece, inside: none } } else { piece }
 }
 
 // The piece once it has given up its contents, if they're part of the one that's being moved.
-pub spec fn emptied_for(piece: Piece, moved: Piece) -> Piece {
+spec fn emptied_for(piece: Piece, moved: Piece) -> Piece {
   if piece.inside is some(item) and moved.has(item) {
     Piece { ..piece, inside: none }
   } else {
@@ -117,9 +117,7 @@ pub fn Bag.holding(room: Room, pieces: [Piece]) -> Bag? {
   claim if result is some(bag) and are_at_rest(room, pieces) { bag.pieces == pieces }
 
   var placed = List<Piece>()
-  for index, piece in pieces {
-    invariant are_sound(room, placed) and placed == pieces[..index]
-
+  for piece in pieces {
     if placed.any(other => has_same_thing(other, piece)) { return none }
     if not fits(room, placed, piece) { return none }
     placed = adding(room, placed, piece)
@@ -328,6 +326,12 @@ fn settled(room: Room, take pieces: List<Piece>) -> Bag {
     invariant if are_at_rest(room, old pieces) { pieces == old pieces }
 
     pieces[index] = pieces[index].lowered()
+
+    // Taking these one at a time keeps the search short.
+    prove room.has(pieces[index].at)
+    prove are_inside(room, pieces)
+    prove are_apart(pieces)
+    prove are_different(pieces)
   }
 
   Bag { room, pieces }

@@ -35,10 +35,7 @@ pub proof fn solution_is_flawless(deal: Deal) {
   require every item: Item { Loads(deal.solution).crushes(item) returns _ }
   claim outcomes.ending(outcomes.after_walk(deal.items(), deal.solution), false).stars == 3
 
-  prove Loads(deal.solution).crushed().is_empty()
   prove every item in deal.items() { not Loads(deal.solution).crushed().has(item) }
-  prove every item in deal.items() { not Loads(deal.solution).crushes(item) }
-  prove every item in deal.items() { deal.solution.has(item) }
 
   outcomes.stars_follow_the_bag(deal.items(), deal.solution, false)
 }

@@ -59,6 +59,7 @@ pub fn pass_down(bodies: [Body]) -> Flow {
     invariant parts_per_pound >= 1 and loads.size == bodies.size + 1 and shares.size == index
     invariant every i in 0..index { is_balanced(bodies[i], shares[i], loads[i], parts_per_pound) }
 
+    // Loads only grow from nothing.
     invariant if every it in bodies { it.weight >= 0 } {
       every load in loads { load >= 0 }
     }
@@ -75,6 +76,8 @@ pub fn pass_down(bodies: [Body]) -> Flow {
     spec earlier_shares = shares
     spec further_down = loads[index + 1..].sum()
     spec weight_so_far = bodies[..index + 1].sum(it => it.weight)
+
+    // This body's share and the loads further down make up all the weight so far.
     prove further_down + share == weight_so_far * parts_per_pound
     proof scaling_tail(loads, factor, index + 1)
     parts_per_pound *= factor
@@ -89,6 +92,8 @@ pub fn pass_down(bodies: [Body]) -> Flow {
 
     press(edit loads, body.feet, share, index)
     prove loads[index + 1..].sum() == further_down * factor + share * factor
+
+    // They still do, now that the share is pressed onto them.
     prove loads[index + 1..].sum() == weight_so_far * parts_per_pound
   }
 

@@ -167,12 +167,9 @@ pub proof fn is_loaded_just_from_above(bag: Bag, lower: Piece) {
   prove every upper in bag.pieces {
     (loads.passed(upper, lower, bag) > 0) == (cells_on(upper, lower) > 0)
       and loads.passed(upper, lower, bag) >= 0
-  } by {
-    share_is_positive(loads, bag, upper)
   }
 
   sum_of_nonnegatives(bag.pieces, upper => loads.passed(upper, lower, bag))
-  prove loads.reaching(lower.item()).parts == loads.passed_onto(lower, bag)
 }
 
 // A piece's only support bears all of it: its own weight, its contents and its load.

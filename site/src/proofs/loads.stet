@@ -134,8 +134,6 @@ proof fn flow_follows_bag(loads: Loads, bag: Bag, pile: [Standing], bodies: [Bod
 proof fn share_is_positive(loads: Loads, bag: Bag, piece: Piece) {
   require loads.follow(bag) and bag.pieces.has(piece)
   claim loads.share(piece, bag) > 0
-
-  prove loads.burden(piece) > 0
 }
 
 proof fn sum_of_nonnegatives(pieces: [Piece], amount: fn(Piece) -> Int) {
