@@ -34,22 +34,30 @@ Decided here:
 - The pot, the open boot and the pointed hat each hold one thing of two cells, and no load reaches it there. It falls out if its holder takes a form with no hollow.
 - A thing of two cells has just two forms, upright and lying. Pieces can't be mirrored.
 - A hint counts until the pack is started over, even if it's undone.
-- The browser remembers each pack as it was left, and its best stars. If two tabs play the same pack, the later move is the one that's kept.
+- The browser remembers each pack as it was left, and its best stars. If two tabs play the same pack, the later move is the one that's kept, along with whether that tab had a hint. A press that moves nothing isn't a move.
 
 ## What's proved
 
-These hold for every call that returns.
+These hold for every call that returns. That nothing panics or runs forever is only tested.
 
-- **Cells.** An item has as many cells as its size, whatever its form, turn or contents. That they're all different cells is tested, for every form and turn.
-- **Contents.** A piece weighs what its item and its contents do together.
-- **The bag.** Nothing overlaps, pokes out or hangs in the air. That a move goes where it was aimed, and loses or repeats nothing, is only tested.
-- **Weight.** Given what rests on what, each thing passes down exactly its weight and its load, in equal shares. A load is just the shares that stand on it, and all the weight reaches the floor. Finding what rests on what, and matching the loads back to the items, are only tested, against a slow model on random bags. So is the fact that things never rest on each other in a circle.
-- **Crushing.** A packed thing comes home crushed if its load exceeds its limit, and only then. Rounding a load to tenths never moves it across a limit. Two or three stars are given only if everything is intact.
-- **Stars.** Recording a walk never lowers a pack's best.
+- **Cells.** An item has as many cells as its size, whatever its form, turn or contents. Which cells they are is only tested, and so is that they're all different, for every form and turn. The proofs below take those cells as given.
+- **Contents.** A piece weighs what its item and its contents do together. Only the pot, the open boot and the pointed hat ever hold anything in a bag, and only a thing of two cells. It stays in through a turn, and falls out just if the new form has no hollow.
+- **The bag.** Nothing overlaps, pokes out, hangs in the air or is in the bag twice.
+- **Moves.** Placing is accepted just if the piece fits there, and stuffing just if the holder is packed, can hold the thing and has nothing else in it. What's moved lands where it was put, or straight below. After placing, stuffing or taking out, every other piece has its form, turn and column, and is no higher. Nothing else is gained or lost, except contents that leave with their holder or are spilled from it. That a fall stops at the first thing in its way is only tested, and so is which place a drop chooses from the player's aim.
+- **Weight.** In any bag, each piece shares its weight, its contents' and its load exactly evenly among its cells that rest on something. Its load is just the shares that lie on it, and the floor bears just what was packed. So a piece has a load just if something lies on it, an only support bears everything, and no load reaches contents. That things don't rest on each other in a circle is checked on every call, and every form is tested for the gap that a circle would need.
+- **Arrows.** An arrow's amount is all that its piece passes to what's under it. That each support gets one arrow, and just one, is only tested, against a slow model on random bags.
+- **Crushing.** A packed thing comes home crushed if its load exceeds its limit, and only then. Rounding a load up to tenths never moves it across a limit.
+- **Stars.** A walk earns a star just if the crown is packed and isn't crushed, a second just if that's so of every belonging, and a third just if there was also no hint. Recording a walk never lowers a pack's best. That the page remembers a hint is only tested.
+- **Hints.** Whatever is in the bag, there's a hint until the whole solution is in place, and it brings in only a piece of the solution. That hints end in a win is only tested: for all 500 packs, from the opening bag, from random moves, and from each wrong thing in each of the solution's hollows.
+- **Saving.** A packing of a pack's things is rebuilt exactly from its saved pieces, and one with anything else is refused. Writing those pieces to the browser and reading them back is only tested.
 
-**A solution is checked on every deal.** The dealer searches at random, and it's proved that a deal can only be made from a bag that has the crown and crushes nothing. That the search ends is only tested, for all 500 packs, and so is that each solution can be built both by hints and by a player's drops.
+**A solution is checked on every deal.** The dealer searches at random, and it's proved that a deal can only be made from a bag that has the crown and crushes nothing, and that this bag earns three stars. That the search ends is only tested, for all 500 packs, and so is that each solution can be built by a player's drops.
 
-Everything that's drawn or handled is only tested: the figures and positions on the screen, dragging, touch, the keys, undo, saving and the walk home. The illustrations were checked by eye, and nobody has listened to the sounds.
+## What's only tested
+
+**A number deals the same pack to everyone.** site/src/golden/packs.txt pins the title, the solution and the opening bag of all 500. The tests compare it with native code, and compare six of those packs with what the page draws. `stet test --js site/src/quests.tests --only keeps` compares all 500 as JavaScript.
+
+Everything that's drawn or handled is only tested too: the figures and positions on the screen, dragging, touch, the keys, undo, two tabs and the walk home. After each event, the page's tests check that the bag and the hand have only what was dealt. The illustrations were checked by eye, and nobody has listened to the sounds.
 
 ## The code
 
@@ -57,7 +65,8 @@ Everything that's drawn or handled is only tested: the figures and positions on 
 |-|-|
 | shapes, items, pieces, bags, hands | The belongings, and where they can go |
 | flow, loads, outcomes | Weight, and what it crushes |
-| deals, dealer, lessons, quests | The packs. Changing an item or the dealer redeals them |
+| resting, proofs/ | What the claims mean by resting on something, and the lemmas about weight |
+| deals, dealer, lessons, quests | The packs. Changing an item or the dealer redeals them, which golden/ notices |
 | progress, words | What's saved, and what's said |
 | game, pointer, keys, sounds | The state, and the input that changes it |
 | views/, art/ | The page, and its illustrations |
