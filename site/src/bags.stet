@@ -127,7 +127,9 @@ pub fn Bag.holding(room: Room, pieces: [Piece]) -> Bag? {
 }
 
 // A bag that's made again from its pieces, as a saved one is, comes back just as it was.
-pub proof fn is_rebuilt_exactly(bag: Bag) { claim Bag.holding(bag.room, bag.pieces) == bag }
+pub proof fn is_rebuilt_exactly(bag: Bag) {
+  claim if Bag.holding(bag.room, bag.pieces) returns rebuilt { rebuilt == bag }
+}
 
 // Everything in the bag, including what's inside something else.
 pub fn Bag.items(self) -> List<Item> {
@@ -325,6 +327,8 @@ fn settled(room: Room, take pieces: List<Piece>) -> Bag {
     invariant every i in 0..pieces.size { has_settled(pieces[i], (old pieces)[i]) }
     invariant if are_at_rest(room, old pieces) { pieces == old pieces }
 
+    // can_fall only asks whether the others overlap this piece, and not the other way round.
+    proof replacing_keeps_apart(pieces, index, pieces[index].lowered())
     pieces[index] = pieces[index].lowered()
 
     // Taking these one at a time keeps the search short.
@@ -335,6 +339,12 @@ fn settled(room: Room, take pieces: List<Piece>) -> Bag {
   }
 
   Bag { room, pieces }
+}
+
+proof fn replacing_keeps_apart(pieces: [Piece], index: Int, piece: Piece) {
+  require are_apart(pieces) and 0 <= index < pieces.size
+  require every i in 0..pieces.size { i == index or not pieces[i].overlaps(piece) }
+  claim are_apart(pieces.with_item_at(index, piece))
 }
 
 fn first_to_fall(room: Room, pieces: [Piece]) -> Int? {

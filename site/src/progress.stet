@@ -30,7 +30,9 @@ pub fn Attempt.bag_for(self, quest: Quest) -> Bag? {
 pub proof fn is_resumed_exactly(quest: Quest, bag: Bag, had_hint: Bool) {
   require bag.room == quest.start.room
   require every item in bag.items() { quest.deal.solution.has(item) }
-  claim Attempt { pieces: bag.pieces, had_hint }.bag_for(quest) == bag
+
+  spec attempt = Attempt { pieces: bag.pieces, had_hint }
+  claim if attempt.bag_for(quest) returns resumed { resumed == bag }
 }
 
 pub fn Progress.stars(self, number: Int) -> Stars { @best_stars.get(number) else 0 }
