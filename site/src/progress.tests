@@ -45,13 +45,34 @@ test "a hint stays with its own pack, through a visit to another" with test_tabs
   }
 }
 
-test "if two tabs play the same pack, the later move is kept" with test_tabs {
+test "a move in one tab keeps the moves that were made in another" with test_tabs {
   set_time_limit(120s)
   (first, second) = (open_tab("/?pack=1"), open_tab("/?pack=1"))
   solve_first_pack(first)
   handle(second, :bottle, "backspace")
   first.reload()
-  expect first.texts(css(".tally")) == ["2 of 4 packed"]
+  expect first.texts(css(".tally")) == ["3 of 4 packed"] and drawn_at(first, :crown) == (0, 0)
+}
+
+test "an undo in one tab can't erase a later move in another" with test_tabs {
+  set_time_limit(120s)
+  (first, second) = (open_tab("/?pack=1"), open_tab("/?pack=1"))
+  handle(first, :blanket, "f enter")
+  handle(second, :bottle, "backspace")
+  first.press("ctrl+z")
+  second.reload()
+  expect drawn_at(second, :blanket) == (0, 2) and drawn_at(second, :bottle) is none
+}
+
+test "a hint in one tab counts in another" with test_tabs {
+  set_time_limit(120s)
+  (first, second) = (open_tab("/?pack=1"), open_tab("/?pack=1"))
+  first.click("Hint")
+  first.click("Undo")
+  solve_first_pack(second)
+  second.click("Walk home")
+  second.click("Hurry")
+  expect second.name_of(css(".verdict .rating")) == "2 of 3 stars"
 }
 
 test "what moves nothing in one tab doesn't replace the moves in another" with test_tabs {
