@@ -1,4 +1,4 @@
-import test_tabs { css, open_blank_tab, open_tab }
+import test_tabs { BrowserTab, css, open_blank_tab, open_tab }
 import ./fixtures { piece }
 import ./playing { drawn_at, handle, solve_first_pack }
 
@@ -73,6 +73,42 @@ test "a hint in one tab counts in another" with test_tabs {
   second.click("Walk home")
   second.click("Hurry")
   expect second.name_of(css(".verdict .rating")) == "2 of 3 stars"
+}
+
+type Move = hint | undo | redo | take_out | reshape | turn | shift
+data Step { is_in_first: Bool, move: Move, card: u8 }
+
+fn play(tab: BrowserTab, step: Step) {
+  items = Quest(3).deal.items()
+  item = items[Int(step.card) % items.size]
+  match step.move {
+    :hint => if tab.is_enabled("Hint") { tab.click("Hint") }
+    :undo => tab.press("ctrl+z")
+    :redo => tab.press("ctrl+shift+z")
+    :take_out => handle(tab, item, "backspace")
+    :reshape => handle(tab, item, "f enter escape")
+    :turn => handle(tab, item, "r enter escape")
+    :shift => handle(tab, item, "right enter escape")
+  }
+}
+
+fn packing(tab: BrowserTab) -> List<Text> { tab.texts(css(".place, .tag, .arrow")) }
+
+test "two tabs always show the same packing" (steps: List<Step>) with test_tabs {
+  set_time_limit(120s)
+  (first, second) = (open_tab("/?pack=3"), open_tab("/?pack=3"))
+
+  // Without sound, this needs no Chromium.
+  first.click("Mute")
+  for step in steps {
+    (player, other) = if step.is_in_first { (first, second) } else { (second, first) }
+    play(player, step)
+    expect packing(other) == packing(player)
+  }
+
+  left = packing(first)
+  first.reload()
+  expect packing(first) == left
 }
 
 test "what moves nothing in one tab doesn't replace the moves in another" with test_tabs {
