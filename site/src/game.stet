@@ -14,7 +14,7 @@ import ./shapes { Cell }
 import ./sounds
 import ./words
 
-live saved = storage.slot("progress", Progress {})
+live saved = storage.slot("progress", Progress {}, on.outside_change: resume())
 pub live progress = @saved.value
 
 live number_in_address: Number? = Number.of(router.query("pack")?.to_int() else 0)
@@ -61,18 +61,33 @@ task follow_address {
   }
 }
 
+// A tab that's frozen, or in the back/forward cache, doesn't hear what other tabs save.
+task catch_up {
+  loop {
+    await Window.wait_for(["visibilitychange"])
+    @saved.read_again()
+  }
+}
+
 fn open(number: Number) {
   if number != @quest.number { @quest = Quest(number) }
   reset()
-  if @progress.attempts.get(number) is some(attempt) and attempt.bag_for(@quest) is some(left) {
-    @bag = left
-    @had_hint = attempt.had_hint
-  }
-
+  resume()
   @saved.change(it => it.latest = number)
 }
 
-// This replaces what another tab has saved for the pack, so it's only for a real move.
+// Takes up the pack as it was last saved, by this tab or another. The hand and the steps to undo
+// belong to the older bag, so they go with it.
+fn resume() {
+  attempt = @progress.attempts.get(@quest.number) else return
+  left = attempt.bag_for(@quest) else return
+  if (left, attempt.had_hint) == (@bag, @had_hint) { return }
+
+  reset()
+  @bag = left
+  @had_hint = attempt.had_hint
+}
+
 fn save() {
   (number, attempt) = (@quest.number, Attempt { pieces: @bag.pieces, had_hint: @had_hint })
   @saved.change(it => it.attempts[number] = attempt)
@@ -182,10 +197,12 @@ pub fn come_back() { @has_set_off = false }
 
 fn change(take after: Bag, take sentence: Text) {
   put_back()
-  is_move = Set.of(after.pieces) != Set.of(@bag.pieces)
-  if is_move { @history.record(@bag) }
-  @bag = after
+  if Set.of(after.pieces) != Set.of(@bag.pieces) {
+    @history.record(@bag)
+    @bag = after
+    save()
+  }
+
   @news = sentence
   sounds.play(if @overloaded.is_empty() { :thud } else { :creak })
-  if is_move { save() }
 }

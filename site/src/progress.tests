@@ -1,5 +1,7 @@
+import random { Rng }
 import test_tabs { BrowserTab, css, open_blank_tab, open_tab }
 import ./fixtures { piece }
+import ./items { Item }
 import ./playing { drawn_at, handle, solve_first_pack }
 
 test "a saved bag is refused if it overlaps, repeats an item, or has what wasn't dealt" {
@@ -76,12 +78,10 @@ test "a hint in one tab counts in another" with test_tabs {
 }
 
 type Move = hint | undo | redo | take_out | reshape | turn | shift
-data Step { is_in_first: Bool, move: Move, card: u8 }
 
-fn play(tab: BrowserTab, step: Step) {
-  items = Quest(3).deal.items()
-  item = items[Int(step.card) % items.size]
-  match step.move {
+fn play_at_random(tab: BrowserTab, items: [Item], edit rng: Rng) {
+  item = items[rng.below(items.size)]
+  match Move.all[rng.below(Move.all.size)] {
     :hint => if tab.is_enabled("Hint") { tab.click("Hint") }
     :undo => tab.press("ctrl+z")
     :redo => tab.press("ctrl+shift+z")
@@ -94,15 +94,17 @@ fn play(tab: BrowserTab, step: Step) {
 
 fn packing(tab: BrowserTab) -> List<Text> { tab.texts(css(".place, .tag, .arrow")) }
 
-test "two tabs always show the same packing" (steps: List<Step>) with test_tabs {
+test "two tabs always show the same packing" with test_tabs {
   set_time_limit(120s)
   (first, second) = (open_tab("/?pack=3"), open_tab("/?pack=3"))
 
   // Without sound, this needs no Chromium.
   first.click("Mute")
-  for step in steps {
-    (player, other) = if step.is_in_first { (first, second) } else { (second, first) }
-    play(player, step)
+  items = Quest(3).deal.items()
+  var rng = random.new(1)
+  for _ in 0..120 {
+    (player, other) = if rng.below(2) == 0 { (first, second) } else { (second, first) }
+    play_at_random(player, items, edit rng)
     expect packing(other) == packing(player)
   }
 
@@ -120,6 +122,28 @@ test "what moves nothing in one tab doesn't replace the moves in another" with t
   handle(second, :blanket, each("ctrl+z", "ctrl+shift+z", "enter"))
   first.reload()
   expect first.texts(css(".tally")) == ["4 of 4 packed"]
+}
+
+test "playing another pack in another tab leaves this one's hand and undo alone" with test_tabs {
+  set_time_limit(120s)
+  (first, second) = (open_tab("/?pack=1"), open_tab("/?pack=2"))
+  first.click("Mute")
+  handle(first, :blanket, "f enter")
+  handle(first, :flail, "enter")
+  handle(first, :bottle, "r")
+  second.click("Hint")
+  expect first.attribute("Bottle", "aria-pressed") == "true" and first.is_enabled("Undo")
+}
+
+test "a tab that slept through another's moves catches up when it's shown" with test_tabs {
+  set_time_limit(120s)
+  (sleeper, elsewhere) = (open_tab("/?pack=1"), open_tab("/?pack=1", browser: "other"))
+  elsewhere.click("Mute")
+  solve_first_pack(elsewhere)
+  sleeper.hide()
+  sleeper.store(:local, "progress", elsewhere.stored(:local, "progress"), is_heard: false)
+  sleeper.show()
+  expect sleeper.texts(css(".tally")) == ["4 of 4 packed"]
 }
 
 test "two tabs keep each other's packs and stars" with test_tabs {
