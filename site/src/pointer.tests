@@ -25,6 +25,16 @@ fn release_at(tab: BrowserTab, x: F64, y: F64) {
   tab.pointer_up()
 }
 
+// Lets go when the middle of the dragged picture is at the point, wherever that puts the pointer.
+fn release_middle_at(tab: BrowserTab, x: F64, y: F64) {
+  tab.point_at(pack, x, y)
+  (cells, dragged) = (tab.bounding_box(css("#pack .cells")), tab.bounding_box(css(".dragged")))
+  scale = 400.0 / cells.width
+  off_x = (dragged.x + dragged.width / 2.0 - cells.x) * scale - x
+  off_y = (dragged.y + dragged.height / 2.0 - cells.y) * scale - y
+  release_at(tab, x - off_x, y - off_y)
+}
+
 test "the first pack can be solved by clicking and dragging" {
   tab = open_tab("/")
   click_at(tab, 150, 150)
@@ -131,6 +141,26 @@ test "a piece that's gripped by its corner moves as far as the pointer does" {
   grab(tab, 115, 280)
   release_at(tab, 195, 280)
   expect drawn_at(tab, :blanket) == (2, 1)
+}
+
+test "a piece that's clicked by its corner lands where it's shown" {
+  tab = open_tab("/")
+  click_at(tab, 115, 280)
+  tab.point_at(pack, 215, 280)
+  expect drawn_at(tab, :blanket) == (2, 1)
+  click_at(tab, 215, 280)
+  expect drawn_at(tab, :blanket) == (2, 1)
+}
+
+test "a piece that's gripped by its end and turned isn't thrown out while it's in the pack" {
+  tab = open_tab("/")
+  tab.click("Tip out")
+  handle(tab, :flail, "f enter")
+  grab(tab, 385, 350)
+  tab.point_at(pack, 360, 200)
+  tab.press("r")
+  release_middle_at(tab, 350, 200)
+  expect drawn_at(tab, :flail) == (3, 0)
 }
 
 test "the bottle in a turned boot can be picked out from where it's drawn" {
