@@ -1,4 +1,6 @@
+import random { Rng }
 import test_tabs { BrowserTab, css, open_tab, wait }
+import ./pieces { Piece }
 import ./playing { card, drawn_at, handle, news }
 
 with test_tabs
@@ -161,6 +163,56 @@ test "a piece that's gripped by its end and turned isn't thrown out while it's i
   tab.press("r")
   release_middle_at(tab, 350, 200)
   expect drawn_at(tab, :flail) == (3, 0)
+}
+
+// Presses on any part of the piece, which is packed.
+fn grab_anywhere(tab: BrowserTab, piece: Piece, edit rng: Rng) {
+  (x, y) = drawn_at(tab, piece.item()) else panic("it's packed")
+  cell = rng.choice(piece.shape().cells) else panic("it has cells")
+  grab(
+    tab,
+    F64((x + cell.x) * 100 + rng.between(10, 90)),
+    F64((y + cell.y) * 100 + rng.between(10, 90)),
+  )
+}
+
+// Turns or reshapes what's in the hand, or leaves it alone, and returns it as it is then.
+fn fiddle(tab: BrowserTab, piece: Piece, edit rng: Rng) -> Piece {
+  (key, changed) = match rng.below(4) {
+    0 => return piece
+    1 => ("f", piece.reshaped(piece.form.next()))
+    else => ("r", piece.turned())
+  }
+
+  tab.press(key)
+  changed
+}
+
+test "however a piece is gripped, turned and reshaped, it goes where it's shown" {
+  set_time_limit(120s)
+  (item, is_dragged) = (each(Item.crown, Item.flail), each(false, true))
+  tab = open_tab("/")
+  tab.click("Tip out")
+  handle(tab, item, "enter")
+  var piece = Piece { form: item.usual_form() }, rng = random.new(Int(item))
+  for _ in 0..15 {
+    grab_anywhere(tab, piece, edit rng)
+    if is_dragged { tab.point_at(pack, 200, -50) } else { tab.pointer_up() }
+    piece = fiddle(tab, piece, edit rng)
+
+    if is_dragged {
+      shape = piece.shape()
+      column = rng.between(0, 4 - shape.width)
+      release_middle_at(tab, F64(column * 100 + shape.width * 50), F64(400 - shape.height * 50))
+      expect drawn_at(tab, item) == (column, 4 - shape.height)
+    } else {
+      (x, y) = (F64(rng.below(400)), F64(rng.below(400)))
+      tab.point_at(pack, x, y)
+      shown = drawn_at(tab, item)
+      click_at(tab, x, y)
+      expect drawn_at(tab, item) == shown and news(tab) == "You pack the {item.noun()}."
+    }
+  }
 }
 
 test "the bottle in a turned boot can be picked out from where it's drawn" {
