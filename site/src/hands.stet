@@ -2,7 +2,7 @@
 import ./bags { Bag, Room }
 import ./items { Item }
 import ./pieces { Piece }
-import ./shapes { Cell }
+import ./shapes { Cell, Shape }
 
 // A point in cells from the top left corner of the bag's inside.
 pub data Point { x: F64, y: F64 }
@@ -15,6 +15,12 @@ pub fn Point.cell(self) -> Cell { Cell { x: whole(@x), y: whole(@y) } }
 pub fn Point.minus(self, other: Point) -> Point { Point { x: @x - other.x, y: @y - other.y } }
 
 pub fn Point.length(self) -> F64 { (@x * @x + @y * @y).sqrt() }
+
+// The nearest point in the shape's box, where both points are measured from its middle.
+pub fn Point.kept_within(self, shape: Shape) -> Point {
+  (reach_x, reach_y) = (F64(shape.width) / 2.0, F64(shape.height) / 2.0)
+  Point { x: @x.clamp(-reach_x, reach_x), y: @y.clamp(-reach_y, reach_y) }
+}
 
 // This includes the bag's sides and its open flap.
 pub fn Point.is_over(self, room: Room) -> Bool {

@@ -18,7 +18,8 @@ var press: Press? = none
 pub var drag: Drag? = none
 
 // How far the pointer is from the middle of the piece, in cells.
-var grip = Point { x: 0.0, y: 0.0 }
+const middle_grip = Point { x: 0.0, y: 0.0 }
+var grip = middle_grip
 
 pub fn press_card(item: Item, event: PointerEvent) {
   if not begin(event, is_placing: false) { return }
@@ -35,7 +36,7 @@ pub fn press_pack(event: PointerEvent) {
 }
 
 pub fn move(event: PointerEvent) {
-  if game.hand is none { return }
+  hand = game.hand else return
   if edit @press is some(press) {
     if press.id != event.id { return }
     if in_pixels(event).minus(press.start).length() > drag_threshold { press.is_drag = true }
@@ -44,6 +45,8 @@ pub fn move(event: PointerEvent) {
     return
   }
 
+  // A turn or a new form may have left the grip outside the piece.
+  @grip = @grip.kept_within(hand.piece.shape())
   aim(in_cells(event) else return)
   if @press?.is_drag == true { @drag = dragged_to(event) }
 }
@@ -83,7 +86,9 @@ pub fn context_menu(event: PointerEvent) {
 fn begin(event: PointerEvent, is_placing: Bool) -> Bool {
   if event.button != 0 or (@press is some(press) and press.id != event.id) { return false }
   @press = Press { id: event.id, start: in_pixels(event), is_placing }
-  @grip = Point { x: 0.0, y: 0.0 }
+
+  // A pointer that hovers has been showing where the piece would land, so it keeps its grip.
+  if event.touch or not is_placing { @grip = middle_grip }
   true
 }
 
@@ -93,7 +98,7 @@ fn aim(point: Point) {
   } else if @press is none {
     // The mouse is on its way to the buttons, so the piece waits where it came from.
     game.aim_where_it_lies()
-    @grip = Point { x: 0.0, y: 0.0 }
+    @grip = middle_grip
   } else {
     game.aim_at(none)
   }
