@@ -138,6 +138,14 @@ test "a finger taps a card, a form and then the pack" {
   expect drawn_at(tab, :crown) == (0, 1) and card(tab, :crown) == "weighs 6 · bears 3, packed"
 }
 
+test "an unsteady tap on a card picks its thing up, and doesn't take it out" {
+  tab = open_tab("/")
+  tab.finger_down("Blanket", 50, 30)
+  tab.finger_move("Blanket", 59, 30)
+  tab.finger_up()
+  expect drawn_at(tab, :blanket) == (1, 1) and tab.attribute("Blanket", "aria-pressed") == "true"
+}
+
 test "a piece that's gripped by its corner moves as far as the pointer does" {
   tab = open_tab("/")
   grab(tab, 115, 280)
