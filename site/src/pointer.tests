@@ -146,6 +146,31 @@ test "an unsteady tap on a card picks its thing up, and doesn't take it out" {
   expect drawn_at(tab, :blanket) == (1, 1) and tab.attribute("Blanket", "aria-pressed") == "true"
 }
 
+test "no stroke from a card changes the pack, unless it gets there" {
+  set_time_limit(120s)
+  is_finger = each(false, true)
+  tab = open_tab("/")
+  items = [Item.crown, Item.blanket, Item.flail, Item.bottle]
+  var rng = random.new(1)
+  for reach in [4, 8, 12, 16, 30, 50] {
+    for item in items {
+      (x, y) = (F64(50 + rng.between(-reach, reach)), F64(50 + rng.between(-reach, reach)))
+      if is_finger {
+        tab.finger_down(item.label, 50, 50)
+        tab.finger_move(item.label, x, y)
+        tab.finger_up()
+      } else {
+        tab.point_at(item.label, 50, 50)
+        tab.pointer_down()
+        tab.point_at(item.label, x, y)
+        tab.pointer_up()
+      }
+
+      expect tab.is_disabled("Undo") and tab.texts(css(".tally")) == ["3 of 4 packed"]
+    }
+  }
+}
+
 test "a piece that's gripped by its corner moves as far as the pointer does" {
   tab = open_tab("/")
   grab(tab, 115, 280)
