@@ -33,6 +33,7 @@ Decided here:
 - Loads are exact fractions. They're shown rounded up to a tenth, so the figures may not quite add up.
 - The pot, the open boot and the pointed hat each hold one thing of two cells, and no load reaches it there. It falls out if its holder takes a form with no hollow.
 - A thing of two cells has just two forms, upright and lying. Pieces can't be mirrored.
+- A drag from a card counts as a tap, unless it reaches the pack.
 - A hint counts until the pack is started over, even if it's undone.
 - The browser remembers each pack as it was left, and its best stars. Two tabs on the same pack share one bag, and its hint. A move in one shows in the other, which then has an empty hand and nothing to undo, and is back from any walk. A press that moves nothing isn't a move.
 

@@ -9,7 +9,7 @@ import ./items { Item }
 const drag_threshold = 7.0
 
 // `is_placing` is for a press on the pack with a piece already in hand.
-data Press { id: Int, start: Point, is_placing: Bool, is_drag: Bool = false }
+data Press { id: Int, start: Point, is_placing: Bool, has_met_pack: Bool, is_drag: Bool = false }
 
 // Where a dragged piece's middle is in the window, and how large a cell is, in pixels.
 pub data Drag { x: F64, y: F64, cell_size: F64 }
@@ -22,13 +22,13 @@ const middle_grip = Point { x: 0.0, y: 0.0 }
 var grip = middle_grip
 
 pub fn press_card(item: Item, event: PointerEvent) {
-  if not begin(event, is_placing: false) { return }
+  if not begin(event, is_on_pack: false) { return }
   game.pick_up(item)
 }
 
 pub fn press_pack(event: PointerEvent) {
   point = in_cells(event) else return
-  if not begin(event, is_placing: game.hand is not none) { return }
+  if not begin(event, is_on_pack: true) { return }
   if game.hand is not none { return aim(point) }
 
   game.pick_up(game.bag.item_at(point.cell()) else return)
@@ -58,6 +58,9 @@ pub fn release(event: PointerEvent) {
   @drag = none
   if not ended.is_drag and not ended.is_placing { return }
 
+  // A stroke from a card that never got to the pack is only an unsteady tap.
+  if not ended.has_met_pack { return game.aim_where_it_lies() }
+
   if in_cells(event)?.is_over(game.bag.room) == true {
     game.let_go()
   } else if ended.is_drag {
@@ -83,9 +86,10 @@ pub fn context_menu(event: PointerEvent) {
 }
 
 // Returns false for any button but the main one, and for a second finger.
-fn begin(event: PointerEvent, is_placing: Bool) -> Bool {
+fn begin(event: PointerEvent, is_on_pack: Bool) -> Bool {
   if event.button != 0 or (@press is some(press) and press.id != event.id) { return false }
-  @press = Press { id: event.id, start: in_pixels(event), is_placing }
+  is_placing = is_on_pack and game.hand is not none
+  @press = Press { id: event.id, start: in_pixels(event), is_placing, has_met_pack: is_on_pack }
 
   // A pointer that hovers has been showing where the piece would land, so it keeps its grip.
   if event.touch or not is_placing { @grip = middle_grip }
@@ -95,6 +99,7 @@ fn begin(event: PointerEvent, is_placing: Bool) -> Bool {
 fn aim(point: Point) {
   if point.is_over(game.bag.room) {
     game.aim_at(point.minus(@grip))
+    if edit @press is some(press) { press.has_met_pack = true }
   } else if @press is none {
     // The mouse is on its way to the buttons, so the piece waits where it came from.
     game.aim_where_it_lies()

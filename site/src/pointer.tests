@@ -171,6 +171,14 @@ test "no stroke from a card changes the pack, unless it gets there" {
   }
 }
 
+test "a card that's dragged through the pack and away takes its thing out" {
+  tab = open_tab("/")
+  grab_card(tab, :blanket)
+  tab.point_at(pack, 200, 200)
+  release_at(tab, 700, 200)
+  expect drawn_at(tab, :blanket) is none and news(tab) == "You take out the blanket."
+}
+
 test "a piece that's gripped by its corner moves as far as the pointer does" {
   tab = open_tab("/")
   grab(tab, 115, 280)
