@@ -18,6 +18,16 @@ test "a hint starts at the bottom, and takes out what's in the way" {
   expect dealt.hint(upside_down)?.piece == piece(:bread_whole, 0, 0)
 }
 
+test "a hint leaves in the bag what only lay on top of something in the way" {
+  solution = bag_of(3, 4, [
+    piece(:gold_lined_up, 0, 3), piece(:crown_whole, 0, 1), piece(:bread_whole, 0, 0),
+  ])
+  dealt = Deal.solved_by(solution) else panic("the crown bears the bread")
+  hint = dealt.hint(bag_of(3, 4, [piece(:bread_whole, 0, 3), piece(:crown_whole, 0, 1)]))
+  expect hint?.bag.piece_of(:crown) == piece(:crown_whole, 0, 1)
+  expect hint?.bag.has(:bread) == false
+}
+
 // A boot and a pot stand under the crown, with these things in them.
 fn with_hollows(in_boot: Item?, in_pot: Item?) -> Bag {
   bag_of(5, 4, [
