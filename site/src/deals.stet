@@ -57,6 +57,21 @@ pub fn Deal.hint(self, bag: Bag) -> Hint? {
       })
   }
 
+  // It's never spent on a piece that's in place already.
+  claim if result is some(hint) { not is_in_place(hint.piece, bag) }
+
+  // A packed thing stays packed unless it's on the cells that the hint needs, and so do its
+  // contents unless the hint is about their holder.
+  claim if result is some(hint) {
+    every other in bag.pieces {
+      if not other.overlaps(hint.piece) {
+        every item: Item {
+          if other.has(item) and other.item() != hint.piece.item() { hint.bag.has(item) }
+        }
+      }
+    }
+  }
+
   piece = try loads.bottom_up(@solution).first_where(it => not is_in_place(it, bag))
   var cleared = bag
   while in_the_way(piece, cleared) is some(item) {
