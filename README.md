@@ -49,7 +49,7 @@ These hold for every call that returns. That nothing panics or runs forever is o
 - **Arrows.** An arrow's amount is all that its piece passes to what's under it. That each support gets one arrow, and just one, is only tested, against a slow model on random bags.
 - **Crushing.** A packed thing comes home crushed if its load exceeds its limit, and only then. Rounding a load up to tenths never moves it across a limit.
 - **Stars.** A walk earns a star just if the crown is packed and isn't crushed, a second just if that's so of every belonging, and a third just if there was also no hint. Recording a walk never lowers a pack's best. That the page remembers a hint is only tested.
-- **Hints.** Whatever is in the bag, there's a hint until the whole solution is in place, and it brings in only a piece of the solution. That hints end in a win is only tested: for all 500 packs, from the opening bag, from random moves, and from each wrong thing in each of the solution's hollows.
+- **Hints.** Whatever is in the bag, there's a hint until the whole solution is in place, and it brings in only a piece of the solution that wasn't in place. It takes out only what's on that piece's cells, with any contents, and a wrong thing in its hollow. That hints end in a win is only tested: for all 500 packs, from the opening bag, from random moves, and from each wrong thing in each of the solution's hollows.
 - **Saving.** A packing of a pack's things is rebuilt exactly from its saved pieces, and saved pieces never bring in anything else. Writing those pieces to the browser and reading them back is only tested.
 
 **A solution is checked on every deal.** The dealer searches at random, and it's proved that a deal can only be made from a bag that has the crown and crushes nothing, and that this bag earns three stars. That the search ends is only tested, for all 500 packs, and so is that each solution can be built by a player's drops.

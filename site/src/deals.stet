@@ -73,24 +73,7 @@ pub fn Deal.hint(self, bag: Bag) -> Hint? {
   }
 
   piece = try loads.bottom_up(@solution).first_where(it => not is_in_place(it, bag))
-  var cleared = bag
-  while in_the_way(piece, cleared) is some(item) {
-    invariant cleared.room == bag.room
-    invariant every other: Item {
-      if cleared.has(other) { bag.has(other) }
-    }
-
-    cleared = cleared.without(item)
-  }
-
-  Hint { piece, bag: try cleared.placing(piece) }
-}
-
-fn in_the_way(piece: Piece, bag: Bag) -> Item? {
-  claim (result is none)
-    == (every it in bag.pieces { it.item() == piece.item() or not it.overlaps(piece) })
-
-  bag.pieces.first_where(other => other.item() != piece.item() and other.overlaps(piece))?.item()
+  Hint { piece, bag: try bag.forcing(piece) }
 }
 
 // This compares cells, since a piece may look the same after a turn.

@@ -30,7 +30,7 @@ test "an undo empties the hand, so that a boot can't bring back a bottle that ha
 test "hints clear the way, say what they did, and stop when the pack is solved" {
   tab = open_tab("/?pack=2")
   tab.click("Hint")
-  expect news(tab) == "You pack the gold. That leaves the eggs and the bread on the ground."
+  expect news(tab) == "You pack the gold. That leaves the eggs on the ground."
   for _ in 0..3 { tab.click("Hint") }
   expect tab.texts(css(".tally")) == ["5 of 5 packed"] and tab.is_disabled("Hint")
 }
