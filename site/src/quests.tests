@@ -2,6 +2,7 @@ import codec
 import sha256
 import test_tabs { css, open_tab }
 import ./hands { Hand }
+import ./items { Item }
 import ./loads { Loads }
 import ./pieces { Piece }
 import ./playing { drawn_at }
@@ -18,6 +19,27 @@ test "every pack starts without its crown, and hints can bring it all home" {
     for _ in wanted { bag = quest.deal.hint(bag)?.bag else bag }
     expect wanted.all(item => bag.has(item)) and Loads(bag).crushed().is_empty()
   }
+}
+
+// The bags that a player could make just by putting the crown in, in any form, turn and place.
+fn with_crown_added(bag: Bag) -> List<Bag> {
+  var found = List<Bag>()
+  for form in Item.crown.forms() {
+    for turns in 0..4 {
+      found += bag.room.cells().filter_map(at => bag.placing(Piece { form, turns, at }))
+    }
+  }
+
+  found
+}
+
+test "packs 378 and 392 can't be won just by dropping the crown in" {
+  quest = Quest(each(378, 392))
+  for bag in with_crown_added(quest.start) {
+    expect bag.items().size < quest.deal.items().size or not Loads(bag).crushed().is_empty()
+  }
+
+  expect not quest.start.has(:crown)
 }
 
 // Shapes, turns and drops the piece as a player would, and then drops its contents onto it.
