@@ -42,6 +42,11 @@ test "packs 378 and 392 can't be won just by dropping the crown in" {
   expect not quest.start.has(:crown)
 }
 
+test "in every pack, the crown won't fit until something has been moved" {
+  set_time_limit(120s)
+  for number in 1..=last_number { expect with_crown_added(Quest(number).start).size == 0 }
+}
+
 // Shapes, turns and drops the piece as a player would, and then drops its contents onto it.
 fn packed_by_hand(wanted: Piece, bag: Bag) -> Bag? {
   var piece = Piece { form: wanted.form }
