@@ -24,6 +24,7 @@ From the brief:
 - An item covers the same number of cells in every form.
 - Its contents add to its weight.
 - Something is crushed only when the load that reaches it exceeds its printed limit.
+- The crown won't fit in the pack as you find it.
 - Every pack dealt has an arrangement that brings everything home intact.
 
 Decided here:
@@ -57,6 +58,8 @@ These hold for every call that returns. That nothing panics or runs forever is o
 ## What's only tested
 
 **A number deals the same pack to everyone.** site/src/golden/packs.txt pins the title, the solution and the opening bag of all 500. The tests compare it with native code, and compare six of those packs with what the page draws. `stet test --js site/src/quests.tests --only keeps` compares all 500 as JavaScript.
+
+**The crown won't fit at first.** That's tested in all 500 opening bags, for every form, turn and place.
 
 Everything that's drawn or handled is only tested too: the figures and positions on the screen, dragging, touch, the keys, undo, two tabs and the walk home. After each event, the page's tests check that the bag and the hand have only what was dealt. The illustrations were checked by eye, and nobody has listened to the sounds.
 

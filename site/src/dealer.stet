@@ -24,20 +24,30 @@ pub fn deal(recipe: Recipe, edit rng: Rng) -> Deal {
   found.max_by(it => strain(it.solution)) else panic("there's at least one candidate")
 }
 
-// Throws in what will fit of everything but the crown, with no thought for forms or weight.
+// Throws in what will fit of everything but the crown, with no thought for weight, so that there's
+// no room left for the crown.
 pub fn pack_hastily(dealt: Deal, edit rng: Rng) -> Bag {
-  var items = dealt.items().filter(item => item != :crown), bag = Bag(dealt.solution.room)
-  rng.shuffle(edit items)
-  for item in items { bag = thrown_in(item, bag) }
-  bag
+  var forms = dealt.items().filter(item => item != :crown).map(item => item.usual_form())
+  loop {
+    rng.shuffle(edit forms)
+    var bag = Bag(dealt.solution.room)
+    for form in forms { bag = thrown_in(Piece { form }, bag) else bag }
+    if poses[Int(Item.crown)].all(crown => thrown_in(crown, bag) is none) { return bag }
+
+    // Some sets of forms leave room in any order, so another shuffle may not be enough.
+    for edit form in forms {
+      if rng.below(2) == 0 { form = form.next() }
+    }
+  }
 }
 
-fn thrown_in(item: Item, take bag: Bag) -> Bag {
+// The bag with the piece in the lowest place that it fits, or none if there's no such place.
+fn thrown_in(pose: Piece, bag: Bag) -> Bag? {
   for at in bag.room.cells() {
-    if bag.placing(Piece { form: item.usual_form(), at }) is some(fuller) { return fuller }
+    if bag.placing(pose.moved_to(at)) is some(fuller) { return fuller }
   }
 
-  bag
+  none
 }
 
 // Puts the crown at the top, and then covers each empty cell from the floor up.
