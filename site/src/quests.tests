@@ -21,30 +21,16 @@ test "every pack starts without its crown, and hints can bring it all home" {
   }
 }
 
-// The bags that a player could make just by putting the crown in, in any form, turn and place.
-fn with_crown_added(bag: Bag) -> List<Bag> {
-  var found = List<Bag>()
-  for form in Item.crown.forms() {
-    for turns in 0..4 {
-      found += bag.room.cells().filter_map(at => bag.placing(Piece { form, turns, at }))
-    }
-  }
-
-  found
-}
-
-test "packs 378 and 392 can't be won just by dropping the crown in" {
-  quest = Quest(each(378, 392))
-  for bag in with_crown_added(quest.start) {
-    expect bag.items().size < quest.deal.items().size or not Loads(bag).crushed().is_empty()
-  }
-
-  expect not quest.start.has(:crown)
-}
-
 test "in every pack, the crown won't fit until something has been moved" {
   set_time_limit(120s)
-  for number in 1..=last_number { expect with_crown_added(Quest(number).start).size == 0 }
+  for number in 1..=last_number {
+    bag = Quest(number).start
+    for form in Item.crown.forms() {
+      for turns in 0..4 {
+        expect bag.room.cells().all(at => bag.placing(Piece { form, turns, at }) is none)
+      }
+    }
+  }
 }
 
 // Shapes, turns and drops the piece as a player would, and then drops its contents onto it.
