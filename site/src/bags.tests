@@ -26,6 +26,22 @@ test "what rested on a thing falls when it's taken out" {
   expect bag.without(:blanket).pieces == [piece(:bread_whole, 1, 3)]
 }
 
+// What's met on the way down a column.
+fn column(bag: Bag, x: Int) -> List<Item> {
+  cells = List.filled_by(bag.room.height, y => Cell { x, y })
+  cells.filter_map(cell => bag.piece_at(cell)?.item())
+}
+
+test "whatever is taken out, nothing falls past anything else" (seed: Int) {
+  bag = jumble(seed)
+  for gone in bag.pieces {
+    after = bag.without(gone.item())
+    for x in 0..bag.room.width {
+      expect column(after, x) == column(bag, x).filter(item => item != gone.item())
+    }
+  }
+}
+
 test "a thing can be reshaped where it lies, before anything falls into its place" {
   bag = bag_of(4, 4, [piece(:blanket_folded, 0, 2), piece(:bread_whole, 1, 1)])
   rolled = piece(:blanket_rolled, 0, 3)

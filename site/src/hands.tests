@@ -45,3 +45,18 @@ test "a drop adds its own item, and loses nothing else" (seed: Int, form: Form, 
   after = hand.dropped_into(bag) else return
   expect Set.of(after.items()) == Set.of(bag.items() + [form.item])
 }
+
+test "a piece that's aimed at a free place is dropped from just there" (seed: Int, form: Form) {
+  bag = jumble(seed)
+  for turns in 0..4 {
+    for at in bag.room.cells() {
+      wanted = Piece { form, turns, at }
+      placed = bag.placing(wanted) else continue
+      for slip in [-0.4, 0.0, 0.4] {
+        aim = middle(wanted).minus(Point { x: slip, y: -slip })
+        dropped = Hand { piece: Piece { form, turns }, aim }.dropped_into(bag)
+        expect dropped == placed
+      }
+    }
+  }
+}
