@@ -1,5 +1,10 @@
+import json
 import test_tabs { css, open_blank_tab, open_tab }
+import ./items { Form, Item }
+import ./pieces { Piece }
 import ./playing { drawn_at, handle }
+import ./progress { Attempt, Progress }
+import ./quests { Quest }
 
 with test_tabs
 
@@ -76,4 +81,27 @@ test "on a tablet, a finger scrolls the cards upward and drags one sideways" {
   tab.finger_move("Blanket", 50, -60)
   tab.finger_up()
   expect tab.bounding_box("Blanket").y < top and drawn_at(tab, :blanket) is none
+}
+
+test "each kind of holder is drawn with its contents" {
+  form = each(Form.all.filter(it => it.is_hollow()))
+  (number, inside) = first_pack_that_stuffs(form)
+  tab = open_blank_tab()
+  attempt = Attempt { pieces: [Piece { form, inside }], had_hint: false }
+  tab.store(:local, "progress", json.encode(Progress {
+    attempts: Map.of([attempt], it => (number, it)),
+  }))
+
+  tab.visit("/?pack={number}")
+  expect tab.count(css("#pack .cutaway")) == 1
+}
+
+fn first_pack_that_stuffs(form: Form) -> (Int, Item) {
+  for number in 1..=quests.last_number {
+    if Quest(number).deal.solution.piece_of(form.item)?.inside is some(inside) {
+      return (number, inside)
+    }
+  }
+
+  panic("no pack has anything in the {form.item.noun()}")
 }

@@ -101,7 +101,7 @@ fn covering(cell: Cell, free: Set<Cell>, items: [Item], edit rng: Rng) -> Piece?
 // Moves the left end of the pose's bottom row to the cell, if all that it then covers is free.
 fn anchored(pose: Piece, cell: Cell, free: Set<Cell>) -> Piece? {
   cells = pose.shape().cells
-  corner = try cells.min_by(it => (-it.y, it.x))
+  corner = cells.min_by(it => (-it.y, it.x)) else panic("a pose has cells")
   at = Cell { x: cell.x - corner.x, y: cell.y - corner.y }
   if cells.all(it => free.has(it.plus(at))) { pose.moved_to(at) } else { none }
 }

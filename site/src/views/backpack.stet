@@ -100,7 +100,7 @@ view Arrow(press: Press) {
 
 // The tag is in the lowest cell on the left, where no arrow is drawn.
 view Tag(piece: Piece, load: Pounds, is_over: Bool) {
-  cell = piece.cells().min_by(it => (-it.y, it.x)) else return
+  cell = piece.cells().min_by(it => (-it.y, it.x)) else panic("a piece has cells")
   words = "{load.figure()}/{piece.item().limit}"
   width = words.size * 9 + 12
 
