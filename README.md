@@ -11,6 +11,15 @@ There are 500 packs, of which the first three are lessons. A pack's address, suc
 
 It's HTML and SVG, written in Stet. Stet's pages are experimental, and this one has been tried only in Chromium.
 
+## Questions for the owner
+
+The brief doesn't settle these.
+
+- **Should Start over be undoable?** It's offered only after a walk, and wipes the packing for good. It also clears the hint, so a player can copy the hints and earn three stars. It could ask first, or a hint could count forever.
+- **Should a crushed holder spoil its contents?** Eggs come home intact from a crushed hat, since no load reaches them. They could take the load that's over the hat's limit.
+- **Should a click where there's no room leave the thing in the hand?** It's put back, and a packed thing loses the form and turn that were just chosen. Enter leaves it in the hand.
+- **Should a narrow phone show the arrows' amounts?** It shows only the tags, for lack of room. A tap could show them.
+
 ## How to play
 
 Drag things in, out and around. Or click or tap one, choose its form, turn it, and then click where it goes. While you hold something, the pack shows where it would land and what the loads would be. By keyboard, Enter picks up and drops, the arrows move, R turns, F changes the form and Escape puts it back.
