@@ -8,7 +8,8 @@ import ./items { Item }
 // A press becomes a drag once it has moved this many pixels.
 const drag_threshold = 7.0
 
-// `is_placing` is for a press on the pack with a piece already in hand.
+// `is_placing` is for a press on the pack with a piece already in hand. `has_met_pack` is for one
+// that began on the pack, or has been dragged over it.
 data Press { id: Int, start: Point, is_placing: Bool, has_met_pack: Bool, is_drag: Bool = false }
 
 // Where a dragged piece's middle is in the window, and how large a cell is, in pixels.
@@ -17,8 +18,9 @@ pub data Drag { x: F64, y: F64, cell_size: F64 }
 var press: Press? = none
 pub var drag: Drag? = none
 
-// How far the pointer is from the middle of the piece, in cells.
 const middle_grip = Point { x: 0.0, y: 0.0 }
+
+// How far the pointer is from the middle of the piece, in cells.
 var grip = middle_grip
 
 pub fn press_card(item: Item, event: PointerEvent) {

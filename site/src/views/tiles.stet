@@ -52,7 +52,8 @@ pub view Portrait(piece: Piece) {
 view Cutaway(holder: Form, inside: Item) {
   [first, last] = holder.hollow() else panic("a hollow has two cells")
   (width, height) = ((last.x - first.x + 1) * unit, (last.y - first.y + 1) * unit)
-  form = inside.forms().first_where(it => it.shape().width * unit == width) else panic("contents can be upright or lying")
+  form = inside.forms().first_where(it => it.shape().width * unit == width)
+    else panic("contents can be upright or lying")
 
   <g transform="translate({first.x * unit} {first.y * unit})">
     <rect class="cutaway" x="13" y="13" width={width - 26} height={height - 26} rx="26"/>
