@@ -22,6 +22,11 @@ pub fn drawn_at(tab: BrowserTab, item: Item) -> (Int, Int)? {
 
 pub fn news(tab: BrowserTab) -> Text { tab.texts(css(".news")).join("") }
 
+// The name on the card of whatever is held.
+pub fn in_hand(tab: BrowserTab) -> Text? {
+  tab.texts(css(".belonging[aria-pressed=true] strong")).first()
+}
+
 pub fn card(tab: BrowserTab, item: Item) -> Text {
   tab.texts(css("#figures-{item.name}, #place-{item.name}")).join(", ")
 }

@@ -1,7 +1,7 @@
 import random { Rng }
 import test_tabs { BrowserTab, css, open_tab, wait }
 import ./pieces { Piece }
-import ./playing { card, drawn_at, handle, news }
+import ./playing { card, drawn_at, handle, in_hand, news }
 
 with test_tabs
 
@@ -78,10 +78,24 @@ test "a piece goes back if there's no room, and comes out if it's dragged away" 
   grab(tab, 200, 350)
   release_at(tab, 200, 50)
   expect news(tab) == "There’s no room for the flail there." and drawn_at(tab, :flail) == (0, 3)
+  expect in_hand(tab) is none
 
   grab(tab, 200, 350)
   release_at(tab, 700, 350)
   expect drawn_at(tab, :flail) is none and drawn_at(tab, :blanket) == (1, 2)
+}
+
+test "a click where there's no room leaves the piece in the hand, as it was shaped" {
+  tab = open_tab("/")
+  for label in ["Blanket", "rolled", "Turn"] { tab.click(label) }
+  click_at(tab, 200, 200)
+  expect news(tab) == "There’s no room for the blanket there." and tab.is_disabled("Undo")
+  expect in_hand(tab) == "Blanket" and tab.attribute("rolled", "aria-pressed") == "true"
+  expect tab.attribute(css("#card-blanket svg"), "viewBox") == "-100 0 300 400"
+
+  tab.click("Turn")
+  click_at(tab, 200, 250)
+  expect drawn_at(tab, :blanket) == (0, 2) and in_hand(tab) is none
 }
 
 test "a bottle is dragged into the boot, travels with it, and is pulled out by itself" {
