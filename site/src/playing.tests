@@ -31,6 +31,8 @@ pub fn card(tab: BrowserTab, item: Item) -> Text {
   tab.texts(css("#figures-{item.name}, #place-{item.name}")).join(", ")
 }
 
+pub fn packing(tab: BrowserTab) -> List<Text> { tab.texts(css(".place, .tag, .arrow")) }
+
 pub fn solve_first_pack(tab: BrowserTab) {
   handle(tab, :blanket, "f enter")
   handle(tab, :bottle, "r right right enter")

@@ -1,7 +1,10 @@
 import random { Rng }
 import test_tabs { BrowserTab, css, open_tab, wait }
+import ./bags { Bag }
+import ./hands { Hand }
 import ./pieces { Piece }
-import ./playing { card, drawn_at, handle, in_hand, news }
+import ./playing { card, drawn_at, handle, in_hand, news, packing }
+import ./quests { Quest }
 
 with test_tabs
 
@@ -281,4 +284,101 @@ test "the bottle in a turned boot can be picked out from where it's drawn" {
   scale = 400.0 / cells.width
   click_at(tab, (window.x - cells.x) * scale + 20.0, (window.y - cells.y) * scale + 20.0)
   expect tab.attribute("Bottle", "aria-pressed") == "true"
+}
+
+// The keys that shape a piece, how it is then, and a point where the bag has no room for it.
+data Miss { keys: List<Text>, piece: Piece, x: F64, y: F64 }
+
+fn draw_miss(bag: Bag, piece: Piece, edit rng: Rng) -> Miss {
+  loop {
+    var shaped = piece, keys = List<Text>()
+    if rng.below(2) == 0 {
+      shaped = shaped.reshaped(shaped.form.next())
+      keys.push("f")
+    }
+
+    for _ in 0..rng.below(4) {
+      shaped = shaped.turned()
+      keys.push("r")
+    }
+
+    // These are clear of the lines where a pixel would change the answer.
+    x = F64(rng.below(4) * 100 + [30, 70][rng.below(2)])
+    y = F64(rng.below(4) * 100 + [30, 70][rng.below(2)])
+    hand = Hand { piece: shaped, aim: Point { x: x / 100.0, y: y / 100.0 } }
+    if hand.dropped_into(bag) is none { return Miss { keys, piece: shaped, x, y } }
+  }
+}
+
+// Every way to let go over the pack. In the last two, the stroke itself picks the thing up.
+type Stroke = click | slide | from_held_card | from_card | from_card_holding_another
+
+fn make_stroke(tab: BrowserTab, stroke: Stroke, miss: Miss, is_finger: Bool) {
+  item = miss.piece.item()
+  is_held = stroke is :click | :slide | :from_held_card
+  if stroke is :from_card_holding_another { tab.click("Bottle") }
+  if is_held {
+    tab.click(item.label)
+    for key in miss.keys { tab.press(key) }
+  }
+
+  (target, x, y) = match stroke {
+    :click => (pack, miss.x, miss.y)
+    :slide => (pack, 200.0, -50.0)
+    else => (Text(item.label), 50.0, 50.0)
+  }
+
+  if is_finger {
+    tab.finger_down(target, x, y)
+    tab.finger_move(pack, miss.x, miss.y)
+  } else {
+    tab.point_at(target, x, y)
+    tab.pointer_down()
+    tab.point_at(pack, miss.x, miss.y)
+  }
+
+  if not is_held {
+    for key in miss.keys { tab.press_in(item.label, key) }
+  }
+
+  if is_finger { tab.finger_up() } else { tab.pointer_up() }
+}
+
+test "a miss keeps what was held before the press, and changes neither the bag nor its steps" {
+  set_time_limit(120s)
+  (stroke, is_finger) = (each(Stroke.all), each(false, true))
+  tab = open_tab("/?pack=3")
+  opening = packing(tab)
+
+  // This gives the boot some contents, and leaves one step to undo and one to redo.
+  handle(tab, :bottle, "right enter")
+  tab.click("Tip out")
+  tab.click("Undo")
+  before = packing(tab)
+  bag = Quest(3).start.stuffing(:bottle, :boot) else panic("a boot holds a bottle")
+
+  var rng = random.new(Int(stroke)), crown = Piece { form: :crown_whole }
+  for item in [Item.boot, Item.crown, Item.rope, Item.boot, Item.crown, Item.boot] {
+    miss = draw_miss(bag, bag.piece_of(item) else crown, edit rng)
+    if item == :crown { crown = miss.piece }
+    make_stroke(tab, stroke, miss, is_finger)
+    expect news(tab) == "There’s no room for the {item.noun()} there."
+    if stroke is :from_card | :from_card_holding_another {
+      expect in_hand(tab) is none
+    } else {
+      expect in_hand(tab) == item.label
+      expect tab.attribute(miss.piece.form.label, "aria-pressed") == "true"
+      art = tab.attribute(css("#card-{item.name} .art"), "transform") else panic("it's drawn")
+      expect art.contains("rotate({miss.piece.turns * 90})")
+      expect card(tab, item).starts_with("weighs {miss.piece.weight()} ")
+      if rng.below(2) == 0 { tab.click("Put back") } else { tab.press("escape") }
+    }
+
+    expect in_hand(tab) is none and packing(tab) == before
+  }
+
+  tab.click("Undo")
+  expect packing(tab) == opening and tab.is_disabled("Undo")
+  for _ in 0..2 { tab.click("Redo") }
+  expect tab.texts(css(".tally")) == ["0 of 4 packed"] and tab.is_disabled("Redo")
 }

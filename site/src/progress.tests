@@ -2,7 +2,7 @@ import random { Rng }
 import test_tabs { BrowserTab, css, open_blank_tab, open_tab }
 import ./fixtures { piece }
 import ./items { Item }
-import ./playing { drawn_at, handle, solve_first_pack }
+import ./playing { drawn_at, handle, packing, solve_first_pack }
 
 test "a saved bag is refused if it overlaps, repeats an item, or has what wasn't dealt" {
   pieces: List<Piece> = each(
@@ -91,8 +91,6 @@ fn play_at_random(tab: BrowserTab, items: [Item], edit rng: Rng) {
     :shift => handle(tab, item, "right enter escape")
   }
 }
-
-fn packing(tab: BrowserTab) -> List<Text> { tab.texts(css(".place, .tag, .arrow")) }
 
 test "two tabs always show the same packing" with test_tabs {
   set_time_limit(120s)
