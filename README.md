@@ -17,7 +17,6 @@ The brief doesn't settle these.
 
 - **Should Start over be undoable?** It's offered only after a walk, and wipes the packing for good. It also clears the hint, so a player can copy the hints and earn three stars. It could ask first, or a hint could count forever.
 - **Should a crushed holder spoil its contents?** Eggs come home intact from a crushed hat, since no load reaches them. They could take the load that's over the hat's limit.
-- **Should a click where there's no room leave the thing in the hand?** It's put back, and a packed thing loses the form and turn that were just chosen. Enter leaves it in the hand.
 - **Should a narrow phone show the arrows' amounts?** It shows only the tags, for lack of room. A tap could show them.
 
 ## How to play
@@ -44,6 +43,7 @@ Decided here:
 - The pot, the open boot and the pointed hat each hold one thing of two cells, and no load reaches it there. It falls out if its holder takes a form with no hollow.
 - A thing of two cells has just two forms, upright and lying. Pieces can't be mirrored.
 - A drag from a card counts as a tap, unless it reaches the pack.
+- A drop with no room never changes the bag, or the steps to undo. A thing that was already in the hand when the press began stays there, with its form, turn and contents, after a click, a tap or a slide that ends over the pack. Put back, Escape or picking another card lets go of it. A drag that itself picked the thing up puts it back, and dragging a thing away takes it out.
 - A hint counts until the pack is started over, even if it's undone.
 - The browser remembers each pack as it was left, and its best stars. Two tabs on the same pack share one bag, and its hint. A move in one shows in the other, which then has an empty hand and nothing to undo, and is back from any walk. A press that moves nothing isn't a move.
 

@@ -8,9 +8,14 @@ import ./items { Item }
 // A press becomes a drag once it has moved this many pixels.
 const drag_threshold = 7.0
 
-// `is_placing` is for a press on the pack with a piece already in hand. `has_met_pack` is for one
-// that began on the pack, or has been dragged over it.
-data Press { id: Int, start: Point, is_placing: Bool, has_met_pack: Bool, is_drag: Bool = false }
+data Press {
+  id: Int,
+  start: Point,
+  was_held: Bool,      // Its piece was in the hand already.
+  is_placing: Bool,    // It began on the pack, with such a piece.
+  has_met_pack: Bool,  // It began on the pack, or has been dragged over it.
+  is_drag: Bool = false,
+}
 
 // Where a dragged piece's middle is in the window, and how large a cell is, in pixels.
 pub data Drag { x: F64, y: F64, cell_size: F64 }
@@ -24,13 +29,13 @@ const middle_grip = Point { x: 0.0, y: 0.0 }
 var grip = middle_grip
 
 pub fn press_card(item: Item, event: PointerEvent) {
-  if not begin(event, is_on_pack: false) { return }
+  if not begin(event, is_on_pack: false, was_held: game.held == item) { return }
   game.pick_up(item)
 }
 
 pub fn press_pack(event: PointerEvent) {
   point = in_cells(event) else return
-  if not begin(event, is_on_pack: true) { return }
+  if not begin(event, is_on_pack: true, was_held: game.hand is not none) { return }
   if game.hand is not none { return aim(point) }
 
   game.pick_up(game.bag.item_at(point.cell()) else return)
@@ -65,6 +70,9 @@ pub fn release(event: PointerEvent) {
 
   if in_cells(event)?.is_over(game.bag.room) == true {
     game.let_go()
+
+    // If there was no room, only a drag that picked the piece up puts it back.
+    if ended.was_held { return }
   } else if ended.is_drag {
     game.take_out()
   }
@@ -88,10 +96,16 @@ pub fn context_menu(event: PointerEvent) {
 }
 
 // Returns false for any button but the main one, and for a second finger.
-fn begin(event: PointerEvent, is_on_pack: Bool) -> Bool {
+fn begin(event: PointerEvent, is_on_pack: Bool, was_held: Bool) -> Bool {
   if event.button != 0 or (@press is some(press) and press.id != event.id) { return false }
-  is_placing = is_on_pack and game.hand is not none
-  @press = Press { id: event.id, start: in_pixels(event), is_placing, has_met_pack: is_on_pack }
+  is_placing = is_on_pack and was_held
+  @press = Press {
+    id: event.id,
+    start: in_pixels(event),
+    was_held,
+    is_placing,
+    has_met_pack: is_on_pack,
+  }
 
   // A pointer that hovers has been showing where the piece would land, so it keeps its grip.
   if event.touch or not is_placing { @grip = middle_grip }
