@@ -34,3 +34,17 @@ test "hints clear the way, say what they did, and stop when the pack is solved" 
   for _ in 0..3 { tab.click("Hint") }
   expect tab.texts(css(".tally")) == ["5 of 5 packed"] and tab.is_disabled("Hint")
 }
+
+test "taking out the boot says that its bottle has gone too" {
+  tab = open_tab("/?pack=3")
+  handle(tab, :bottle, "right enter")
+  handle(tab, :boot, "backspace")
+  expect news(tab) == "You take out the boot. That leaves the bottle on the ground."
+}
+
+test "taking out the bread says what's overloaded" {
+  tab = open_tab("/?pack=2")
+  tab.press_in("Bread", "enter")
+  tab.click("Take out")
+  expect news(tab) == "You take out the bread. There’s too much on the eggs!"
+}
