@@ -1,4 +1,5 @@
-import test_tabs { css, open_tab }
+import random
+import test_tabs { BrowserTab, css, open_tab }
 import ./playing { card, drawn_at, handle, news }
 
 with test_tabs
@@ -47,4 +48,51 @@ test "taking out the bread says what's overloaded" {
   tab.press_in("Bread", "enter")
   tab.click("Take out")
   expect news(tab) == "You take out the bread. There’s too much on the eggs!"
+}
+
+// The things whose cards match the selector.
+fn on_cards(tab: BrowserTab, selector: Str) -> List<Item> {
+  labels = tab.texts(css(".belonging{selector} strong"))
+  Item.all.filter(item => labels.has(item.label))
+}
+
+// The things that the news names between these words and the end of their sentence.
+fn named_after(tab: BrowserTab, opening: Str) -> List<Item> {
+  said = news(tab)
+  rest = said.cut_text(opening).1 else return []
+  sentence = rest.replace("!", ".").cut('.').0
+  Item.all.filter(item => sentence.contains("the {item.noun()}"))
+}
+
+test "after any move, the news names just what else has left, and just what's overloaded" {
+  set_time_limit(120s)
+  tab = open_tab("/")
+  tab.click("Mute")
+  var rng = random.new(1), spills = 0, overloads = 0
+  for number in [2, 3, 12, 19, 26] {
+    tab.visit("/?pack={number}")
+    for _ in 0..40 {
+      before = on_cards(tab, ".packed")
+      moved = if tab.is_enabled("Hint") and rng.below(2) == 0 { none } else { rng.choice(before) }
+      if moved is some(item) {
+        handle(tab, item, if rng.below(3) == 0 { "f enter escape" } else { "backspace" })
+        if news(tab).starts_with("There’s no room") { continue }
+      } else {
+        tab.click("Hint")
+      }
+
+      after = on_cards(tab, ".packed")
+      spilled = before.filter(item => moved != item and not after.has(item))
+      strained = on_cards(tab, ".overloaded")
+      expect named_after(tab, " That leaves ") == spilled
+      expect named_after(tab, " There’s too much on ") == strained
+      if news(tab).starts_with("You take out") {
+        spills += spilled.size
+        overloads += strained.size
+      }
+    }
+  }
+
+  // The draws did reach both of the things that can follow taking out.
+  expect spills > 0 and overloads > 0
 }
