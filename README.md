@@ -44,6 +44,7 @@ Decided here:
 - A thing of two cells has just two forms, upright and lying. Pieces can't be mirrored.
 - A drag from a card counts as a tap, unless it reaches the pack.
 - A drop with no room never changes the bag, or the steps to undo. A thing that was already in the hand when the press began stays there, with its form, turn and contents, after a click, a tap or a slide that ends over the pack. Put back, Escape or picking another card lets go of it. A drag that itself picked the thing up puts it back, and dragging a thing away takes it out.
+- After a thing is packed or taken out, the news names whatever else has left the bag, and whatever is overloaded.
 - A hint counts until the pack is started over, even if it's undone.
 - The browser remembers each pack as it was left, and its best stars. Two tabs on the same pack share one bag, and its hint. A move in one shows in the other, which then has an empty hand and nothing to undo, and is back from any walk. A press that moves nothing isn't a move.
 

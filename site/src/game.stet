@@ -161,7 +161,8 @@ pub fn let_go() {
 
 pub fn take_out() {
   item = @held else return
-  change(@bag.without(item), if @bag.has(item) { "You take out the {item.noun()}." } else { "" })
+  after = @bag.without(item)
+  change(after, if @bag.has(item) { words.taken_out(item, @bag, after) } else { "" })
 }
 
 pub fn tip_out() { change(Bag(@bag.room), "You tip everything out.") }

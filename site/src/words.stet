@@ -11,19 +11,29 @@ pub fn listed(items: [Item]) -> Text {
 }
 
 pub fn packed(item: Item, before: Bag, after: Bag) -> Text {
-  var sentence = match after.holder_of(item) {
+  move = match after.holder_of(item) {
     some(holder) => "You stuff the {item.noun()} into the {holder.item().noun()}."
     none => "You pack the {item.noun()}."
   }
 
-  spilled = before.items().filter(it => not after.has(it))
+  move + aftermath(item, before, after)
+}
+
+pub fn taken_out(item: Item, before: Bag, after: Bag) -> Text {
+  "You take out the {item.noun()}." + aftermath(item, before, after)
+}
+
+// What else has left the bag now that the item has been moved, and what's overloaded.
+fn aftermath(moved: Item, before: Bag, after: Bag) -> Text {
+  var sentences = ""
+  spilled = before.items().filter(it => it != moved and not after.has(it))
   if not spilled.is_empty() {
-    sentence.add(" That leaves {listed(spilled)} on the ground.")
+    sentences.add(" That leaves {listed(spilled)} on the ground.")
   }
 
   overloaded = Loads(after).crushed()
-  if not overloaded.is_empty() { sentence.add(" There’s too much on {listed(overloaded)}!") }
-  sentence
+  if not overloaded.is_empty() { sentences.add(" There’s too much on {listed(overloaded)}!") }
+  sentences
 }
 
 expect listed([:eggs]) == "the eggs"
