@@ -11,14 +11,6 @@ There are 500 packs, of which the first three are lessons. A pack's address, suc
 
 It's HTML and SVG, written in Stet. Stet's pages are experimental, and this one has been tried only in Chromium.
 
-## Questions for the owner
-
-The brief doesn't settle these.
-
-- **Should Start over be undoable?** It's offered only after a walk, and wipes the packing for good. It also clears the hint, so a player can copy the hints and earn three stars. It could ask first, or a hint could count forever.
-- **Should a crushed holder spoil its contents?** Eggs come home intact from a crushed hat, since no load reaches them. They could take the load that's over the hat's limit.
-- **Should a narrow phone show the arrows' amounts?** It shows only the tags, for lack of room. A tap could show them.
-
 ## How to play
 
 Drag things in, out and around. Or click or tap one, choose its form, turn it, and then click where it goes. While you hold something, the pack shows where it would land and what the loads would be. By keyboard, Enter picks up and drops, the arrows move, R turns, F changes the form and Escape puts it back.
@@ -40,12 +32,14 @@ Decided here:
 - Things fall straight down, and never tip or slide. One cell of support is enough.
 - A thing's weight and load are shared evenly among its cells that rest on the floor or on something else. A crushed thing keeps its shape, and still passes its load on.
 - Loads are exact fractions. They're shown rounded up to a tenth, so the figures may not quite add up.
-- The pot, the open boot and the pointed hat each hold one thing of two cells, and no load reaches it there. It falls out if its holder takes a form with no hollow.
+- The pot, the open boot and the pointed hat each hold one thing of two cells, and no load reaches it there, so it comes home intact even if its holder is crushed. It falls out if its holder takes a form with no hollow.
 - A thing of two cells has just two forms, upright and lying. Pieces can't be mirrored.
 - A drag from a card counts as a tap, unless it reaches the pack.
 - A drop with no room never changes the bag, or the steps to undo. A thing that was already in the hand when the press began stays there, with its form, turn and contents, after a click, a tap or a slide that ends over the pack. Put back, Escape or picking another card lets go of it. A drag that itself picked the thing up puts it back, and dragging a thing away takes it out.
 - After a thing is packed or taken out, the news names whatever else has left the bag, and whatever is overloaded.
-- A hint counts until the pack is started over, even if it's undone.
+- Start over is one step of Undo, even if the bag was already as it was found. The earlier steps are kept behind it, and nothing is left to redo.
+- A hint counts until the pack is started over, even if it's undone. Undoing Start over brings back the packing, and any hint that it cleared. Only the Start over button ever clears a hint, so no run of Undo and Redo leads to three stars for a packing that a hint helped to make.
+- On a narrow phone, while a held thing is shown in the pack, the arrows onto it and from it show their amounts. The other arrows are bare.
 - The browser remembers each pack as it was left, and its best stars. Two tabs on the same pack share one bag, and its hint. A move in one shows in the other, which then has an empty hand and nothing to undo, and is back from any walk. A press that moves nothing isn't a move.
 
 ## What's proved
