@@ -1,7 +1,6 @@
 // The pack that's being played, and every move that the player can make.
 import router
 import storage
-import extra/undo { History }
 import ./bags { Bag }
 import ./hands { Hand, Point }
 import ./items { Form, Item }
@@ -12,6 +11,7 @@ import ./progress { Attempt, Progress }
 import ./quests { Number, Quest }
 import ./shapes { Cell }
 import ./sounds
+import ./timelines { Timeline }
 import ./words
 
 live saved = storage.slot("progress", Progress {}, on.outside_change: resume())
@@ -20,12 +20,11 @@ pub live progress = @saved.value
 live number_in_address: Number? = Number.of(router.query("pack")?.to_int() else 0)
 
 pub var quest = Quest(@number_in_address else @progress.latest)
-pub var bag = @quest.start
+var timeline = Timeline(@quest.start)
+pub live bag = @timeline.bag
 pub var hand: Hand? = none
 
 pub var has_set_off = false
-var had_hint = false
-var history = History<Bag>.new()
 
 // A sentence about what has just happened.
 pub var news = ""
@@ -38,10 +37,10 @@ pub live preview: Bag? = @hand?.dropped_into(@bag)
 pub live held: Item? = @hand?.piece.item()
 pub live overloaded = Loads(@bag).crushed()
 pub live fates = outcomes.after_walk(@quest.deal.items(), @bag)
-pub live ending = outcomes.ending(@fates, @had_hint)
+pub live ending = outcomes.ending(@fates, @timeline.had_hint)
 pub live is_solved = @fates.all(outcome => outcome.fate == :intact)
-pub live can_undo = @history.can_undo()
-pub live can_redo = @history.can_redo()
+pub live can_undo = @timeline.can_undo()
+pub live can_redo = @timeline.can_redo()
 
 // The bag is this pack's, and neither it nor the hand ever has a thing that wasn't dealt.
 tested claim @bag.room == @quest.deal.solution.room
@@ -71,6 +70,7 @@ task catch_up {
 
 fn open(number: Number) {
   if number != @quest.number { @quest = Quest(number) }
+  @timeline = Timeline(@quest.start)
   reset()
   resume()
   @saved.change(it => it.latest = number)
@@ -81,30 +81,28 @@ fn open(number: Number) {
 fn resume() {
   attempt = @progress.attempts.get(@quest.number) else return
   left = attempt.bag_for(@quest) else return
-  if (left, attempt.had_hint) == (@bag, @had_hint) { return }
+  if (left, attempt.had_hint) == (@bag, @timeline.had_hint) { return }
 
+  @timeline = Timeline(left, had_hint: attempt.had_hint)
   reset()
-  @bag = left
-  @had_hint = attempt.had_hint
 }
 
 fn save() {
-  (number, attempt) = (@quest.number, Attempt { pieces: @bag.pieces, had_hint: @had_hint })
+  (number, attempt) = (@quest.number, Attempt { pieces: @bag.pieces, had_hint: @timeline.had_hint })
   @saved.change(it => it.attempts[number] = attempt)
 }
 
 pub fn start_over() {
+  @timeline.start_over(@quest.start)
   reset()
   save()
 }
 
+// Forgets all that's outside the timeline.
 fn reset() {
-  @bag = @quest.start
   @hand = none
   @news = ""
   @poses = Map()
-  @history.clear()
-  @had_hint = false
   @has_set_off = false
 }
 
@@ -169,20 +167,20 @@ pub fn tip_out() { change(Bag(@bag.room), "You tip everything out.") }
 
 pub fn take_hint() {
   hint = @quest.deal.hint(@bag) else return
-  @had_hint = true
+  @timeline.count_hint()
   change(hint.bag, words.packed(hint.piece.item(), @bag, hint.bag))
 }
 
 pub fn step_back() {
   put_back()
-  if not @history.undo(edit @bag) { return }
+  if not @timeline.undo() { return }
   @news = "Undone."
   save()
 }
 
 pub fn step_forward() {
   put_back()
-  if not @history.redo(edit @bag) { return }
+  if not @timeline.redo() { return }
   @news = "Redone."
   save()
 }
@@ -199,8 +197,7 @@ pub fn come_back() { @has_set_off = false }
 fn change(take after: Bag, take sentence: Text) {
   put_back()
   if Set.of(after.pieces) != Set.of(@bag.pieces) {
-    @history.record(@bag)
-    @bag = after
+    @timeline.move_to(after)
     save()
   }
 

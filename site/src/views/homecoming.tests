@@ -52,6 +52,63 @@ test "a hint costs the third star even if it's undone, until the pack is started
   expect walk_home(tab) == "Everything is home: 3 of 3 stars"
 }
 
+test "undoing Start over brings back the packing, and the hint that it cleared" {
+  tab = open_tab("/")
+  for _ in 0..3 { tab.click("Hint") }
+  expect walk_home(tab) == "Everything is home: 2 of 3 stars"
+  tab.click("Start over")
+  expect tab.texts(css(".tally")) == ["3 of 4 packed"]
+  tab.click("Undo")
+  expect tab.texts(css(".tally")) == ["4 of 4 packed"]
+  if each(false, true) { tab.reload() }
+  expect walk_home(tab) == "Everything is home: 2 of 3 stars"
+  tab.click("Start over")
+  solve_first_pack(tab)
+  expect walk_home(tab) == "Everything is home: 3 of 3 stars"
+}
+
+test "Start over is one step, with the earlier steps behind it" {
+  tab = open_tab("/")
+  solve_first_pack(tab)
+  _ = walk_home(tab)
+  tab.click("Start over")
+  tab.press("ctrl+z")
+  expect walk_home(tab) == "Everything is home: 3 of 3 stars"
+  tab.click("Back to the pack")
+  tab.click("Undo")
+  expect tab.texts(css(".place")) == ["left out", "packed", "packed", "packed"]
+  expect drawn_at(tab, :blanket) == (0, 2) and drawn_at(tab, :bottle) == (3, 0)
+}
+
+test "Start over leaves nothing to redo, even from the opening bag" {
+  tab = open_tab("/")
+  tab.click(each("Hint", "Tip out"))
+  tab.click("Undo")
+  _ = walk_home(tab)
+  tab.click("Start over")
+  expect tab.is_disabled("Redo") and tab.is_enabled("Undo")
+}
+
+test "redoing Start over doesn't clear the hint again" {
+  tab = open_tab("/")
+  tab.click("Hint")
+  _ = walk_home(tab)
+  for label in ["Start over", "Undo", "Redo"] { tab.click(label) }
+  solve_first_pack(tab)
+  expect walk_home(tab) == "Everything is home: 2 of 3 stars"
+}
+
+test "a hint that Undo brings back in one tab counts in another" {
+  set_time_limit(120s)
+  (first, second) = (open_tab("/?pack=1"), open_tab("/?pack=1"))
+  for _ in 0..3 { second.click("Hint") }
+  _ = walk_home(first)
+  first.click("Start over")
+  expect second.texts(css(".tally")) == ["3 of 4 packed"] and second.is_disabled("Undo")
+  first.click("Undo")
+  expect walk_home(second) == "Everything is home: 2 of 3 stars"
+}
+
 test "what's only previewed isn't carried home, and the pack can't be changed on the road" {
   tab = open_tab("/")
   tab.click("Tip out")

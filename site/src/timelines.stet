@@ -1,0 +1,74 @@
+// A pack's bag and its hint, with the steps that Undo and Redo go through.
+import extra/undo { History }
+import ./bags { Bag }
+
+// A bag as it was left, and whether a hint counted then.
+data Step { bag: Bag, had_hint: Bool }
+
+pub type Timeline { pub readonly bag: Bag, pub readonly had_hint: Bool, history: History<Step> }
+  // There's room to remember a step, and the one before it.
+  claim @history.max_steps >= 2
+
+pub fn Timeline.new(take bag: Bag, had_hint: Bool = false) -> Timeline {
+  Timeline { bag, had_hint, history: History<Step>.new() }
+}
+
+pub fn Timeline.can_undo(self) -> Bool { @history.can_undo() }
+
+pub fn Timeline.can_redo(self) -> Bool { @history.can_redo() }
+
+pub fn Timeline.move_to(edit self, take bag: Bag) {
+  claim @bag == bag and @had_hint == old @had_hint and not @can_redo()
+  claim undone(self).step() == (old self).step()
+
+  @history.record(@step())
+  @bag = bag
+}
+
+pub fn Timeline.count_hint(edit self) { @had_hint = true }
+
+pub fn Timeline.start_over(edit self, take start: Bag) {
+  claim @bag == start and not @had_hint and not @can_redo()
+
+  // One Undo brings back the packing and its hint, and the next goes on to the step before.
+  claim undone(self).step() == (old self).step()
+  claim undone(undone(self)).step() == undone(old self).step()
+
+  @move_to(start)
+  @had_hint = false
+}
+
+// These two never clear a hint. They return false if there's no step to take.
+pub fn Timeline.undo(edit self) -> Bool {
+  claim result == (old self).can_undo() and (result or @step() == (old self).step())
+  claim if old @had_hint { @had_hint }
+
+  var step = @step()
+  if not @history.undo(edit step) { return false }
+  @return_to(step)
+  true
+}
+
+pub fn Timeline.redo(edit self) -> Bool {
+  claim result == (old self).can_redo() and (result or @step() == (old self).step())
+  claim if old @had_hint { @had_hint }
+
+  var step = @step()
+  if not @history.redo(edit step) { return false }
+  @return_to(step)
+  true
+}
+
+fn Timeline.step(self) -> Step { Step { bag: @bag, had_hint: @had_hint } }
+
+// A step brings back its hint, and never takes away one that counts now.
+fn Timeline.return_to(edit self, step: Step) {
+  @bag = step.bag
+  @had_hint = @had_hint or step.had_hint
+}
+
+spec fn undone(timeline: Timeline) -> Timeline {
+  var after = timeline
+  _ = after.undo()
+  after
+}
