@@ -39,7 +39,7 @@ Decided here:
 - After a thing is packed or taken out, the news names whatever else has left the bag, and whatever is overloaded.
 - Start over is one step of Undo, even if the bag was already as it was found. The earlier steps are kept behind it, and nothing is left to redo.
 - A hint counts until the pack is started over, even if it's undone. Undoing Start over brings back the packing, and any hint that it cleared. Only the Start over button ever clears a hint, so no run of Undo and Redo leads to three stars for a packing that a hint helped to make.
-- On a narrow phone, while a held thing is shown in the pack, the arrows onto it and from it show their amounts. The other arrows are bare.
+- On a narrow phone, while a held thing is shown in the pack, the arrows onto it and from it show their amounts, clear of the tags and of each other. The other arrows are bare. If there's no room where a packed thing is aimed, the amounts stay where it lay. Contents have no arrows.
 - The browser remembers each pack as it was left, and its best stars. Two tabs on the same pack share one bag, and its hint. A move in one shows in the other, which then has an empty hand and nothing to undo, and is back from any walk. A press that moves nothing isn't a move.
 
 ## What's proved

@@ -39,6 +39,11 @@ pub fn Pounds.figure(self) -> Text {
   if tenths % 10 == 0 { "{tenths / 10}" } else { "{tenths / 10}.{tenths % 10}" }
 }
 
+// Whether this is weight that the piece passes down, or that's passed down onto it.
+pub fn Press.touches(self, piece: Piece) -> Bool {
+  piece.covers(@cell) or piece.covers(@cell.below())
+}
+
 // Contents add to the weight of their holder.
 spec fn full_weight(piece: Piece) -> Int {
   piece.item().weight + if piece.inside is some(contents) { contents.weight } else { 0 }

@@ -25,12 +25,16 @@ text { font: 700 16px var(--font-figures); text-anchor: middle; fill: var(--ink)
 .arrow path { fill: #1d2440; stroke: #b9cdf5; stroke-width: 2; stroke-linejoin: round }
 .arrow text { fill: white }
 .arrow .long { font-size: 14px }
+.arrow.large { visibility: hidden }
+.arrow.large text { font-size: 34px }
 
-/* On a phone there's room to read just one figure in a cell, so the arrows go without theirs. */
+/* On a phone there's no room to read every figure, so only the held thing's arrows have theirs. */
 @media (max-width: 30rem) {
   .tag { scale: 1.5; transform-origin: 0 16px }
-  .arrow path { scale: 0.7 }
-  .arrow text { display: none }
+  .arrow:not(.large) path { scale: 0.7 }
+  .arrow:not(.large) text { display: none }
+  .arrow.held { visibility: hidden }
+  .arrow.large { visibility: visible }
 }
 
 .piece.overloaded :global(.tile) { animation: strain 0.5s ease-in-out 3 alternate forwards }

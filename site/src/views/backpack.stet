@@ -10,6 +10,8 @@ import ../items { Item }
 // `held` is highlighted, and `misfit` is drawn over the rest, as a piece that there's no room for.
 pub view Backpack(bag: Bag, held: Item? = none, misfit: Piece? = none) {
   live borne = Loads(bag)
+  live held_piece = if held is some(item) { bag.piece_of(item) } else { none }
+  live held_presses = @borne.presses.filter(press => @held_piece is some(it) and press.touches(it))
 
   <svg
     class="backpack"
@@ -28,7 +30,9 @@ pub view Backpack(bag: Bag, held: Item? = none, misfit: Piece? = none) {
         <Tile piece={piece}/>
       </g>
     }
-    for press in @borne.presses key (press.cell.x, press.cell.y) { <Arrow press={press}/> }
+    for press in @borne.presses key (press.cell.x, press.cell.y) {
+      <Arrow press={press} is_held={@held_presses.has(press)}/>
+    }
     for piece in bag.pieces.sorted_by(it => Int(it.item())) key piece.item() {
       <Tag
         piece={piece}
@@ -41,6 +45,7 @@ pub view Backpack(bag: Bag, held: Item? = none, misfit: Piece? = none) {
         <Tile piece={piece}/>
       </g>
     }
+    for press in @held_presses key (press.cell.x, press.cell.y) { <LargeArrow press={press}/> }
   </svg>
 }
 
@@ -89,12 +94,23 @@ view Pocket(x: Int, y: Int) {
   </g>
 }
 
-view Arrow(press: Press) {
+view Arrow(press: Press, is_held: Bool) {
   (x, y) = (press.cell.x * unit + 78, press.cell.below().y * unit)
 
-  <g class="arrow" transform="translate({x} {y})" aria-hidden="true">
+  <g class="arrow" class.held={is_held} transform="translate({x} {y})" aria-hidden="true">
     <path d="M-18 -17h36v19l-18 15l-18 -15z"/>
     <text y="2" class.long={press.amount.figure().size > 3}>{press.amount.figure()}</text>
+  </g>
+}
+
+// On a phone, this replaces an arrow of the held thing. It's drawn last, so that a misfit can't
+// hide it. It keeps to its own column, and to the band between one row's tags and the next's.
+view LargeArrow(press: Press) {
+  (x, y) = (press.cell.x * unit + unit / 2, press.cell.below().y * unit)
+
+  <g class="arrow large" transform="translate({x} {y})" aria-hidden="true">
+    <path d="M-42 -8h84v38l-42 16l-42 -16z"/>
+    <text y="26">{press.amount.figure()}</text>
   </g>
 }
 
