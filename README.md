@@ -55,6 +55,7 @@ These hold for every call that returns. That nothing panics or runs forever is o
 - **Crushing.** A packed thing comes home crushed if its load exceeds its limit, and only then. Rounding a load up to tenths never moves it across a limit.
 - **Stars.** A walk earns a star just if the crown is packed and isn't crushed, a second just if that's so of every belonging, and a third just if there was also no hint. Recording a walk never lowers a pack's best. That the page remembers a hint is only tested.
 - **Hints.** Whatever is in the bag, there's a hint until the whole solution is in place, and it brings in only a piece of the solution that wasn't in place. It takes out only what's on that piece's cells, with any contents, and a wrong thing in its hollow. That hints end in a win is only tested: for all 500 packs, from the opening bag, from random moves, and from each wrong thing in each of the solution's hollows.
+- **Undo.** A move or Start over leaves nothing to redo, and one Undo brings back the packing that it replaced. Start over clears the hint. Undoing it brings the hint back, and a second Undo goes on to the step before. Undo, Redo and moves never clear a hint. That no run of them, however long, leads to three stars for a packing that a hint helped to make is only tested, against a plain model, for every run of seven steps and for random longer ones.
 - **Saving.** A packing of a pack's things is rebuilt exactly from its saved pieces, and saved pieces never bring in anything else. Writing those pieces to the browser and reading them back is only tested.
 
 **A solution is checked on every deal.** The dealer searches at random, and it's proved that a deal can only be made from a bag that has the crown and crushes nothing, and that this bag earns three stars. That the search ends is only tested, for all 500 packs, and so is that each solution can be built by a player's drops.
@@ -65,7 +66,7 @@ These hold for every call that returns. That nothing panics or runs forever is o
 
 **The crown won't fit at first.** That's tested in all 500 opening bags, for every form, turn and place.
 
-Everything that's drawn or handled is only tested too: the figures and positions on the screen, dragging, touch, the keys, undo, two tabs and the walk home. After each event, the page's tests check that the bag and the hand have only what was dealt. The illustrations were checked by eye, and nobody has listened to the sounds.
+Everything that's drawn or handled is only tested too: the figures and positions on the screen, dragging, touch, the keys, what a drop with no room leaves alone, the news, the buttons that undo and start over, two tabs and the walk home. After each event, the page's tests check that the bag and the hand have only what was dealt. The illustrations were checked by eye, and nobody has listened to the sounds.
 
 ## The code
 
@@ -75,6 +76,7 @@ Everything that's drawn or handled is only tested too: the figures and positions
 | flow, loads, outcomes | Weight, and what it crushes |
 | resting, proofs/ | What the claims mean by resting on something, and the lemmas about weight |
 | deals, dealer, lessons, quests | The packs. Changing an item or the dealer redeals them, which golden/ notices |
+| timelines | The bag and its hint, through moves, Start over, Undo and Redo |
 | progress, words | What's saved, and what's said |
 | game, pointer, keys, sounds | The state, and the input that changes it |
 | views/, art/ | The page, and its illustrations |
