@@ -17,6 +17,8 @@ Drag things in, out and around. Or click or tap one, choose its form, turn it, a
 
 A tag such as 2/3 is a load of 2 on a thing whose limit is 3. Walk home when you're ready. The crown earns one star, everything earns two, and everything without a hint earns three.
 
+If you're stuck, Check says whether your packing can still be finished, and Hint takes the next step from it. Either costs the third star.
+
 ## The rules
 
 From the brief:
@@ -41,6 +43,19 @@ Decided here:
 - A hint counts until the pack is started over, even if it's undone. Undoing Start over brings back the packing, and any hint that it cleared. Only the Start over button ever clears a hint, so no run of Undo and Redo leads to three stars for a packing that a hint helped to make.
 - On a narrow phone, while a held thing is shown in the pack, the arrows onto it and from it show their amounts, clear of the tags and of each other. The other arrows are bare. If there's no room where a packed thing is aimed, the amounts stay where it lay. Contents have no arrows.
 - The browser remembers each pack as it was left, and its best stars. Two tabs on the same pack share one bag, and its hint. A move in one shows in the other, which then has an empty hand and nothing to undo, and is back from any walk. A press that moves nothing isn't a move.
+
+Check and Hint:
+
+- A packing can be finished if the things on the ground can all be added, in any forms and turns, so that everything comes home intact, without moving or reshaping anything that's packed. Things may go under overhangs, and into empty hollows. So an overloaded packing may still be finished, if a new support would share the load.
+- Check says that the packing can be finished, that it can't, or that it's too early to tell. It never says that one can be finished when it can't, or that it can't when it can.
+- **The page always knows when five things or fewer are on the ground, when the bag is empty, and straight after a hint,** even after a reload or in another tab. Otherwise it searches for a fixed amount of work, the same on every device, and only then may say that it's too early.
+- If the packing can't be finished, Check names just what Hint would take out, in the cards' order. Those things are marked in the pack and on their cards until the bag next changes, or the pack is started over. Like the news, the marks belong to one tab, and don't survive a reload.
+- Check isn't a move, and changes neither the bag nor the steps to undo and redo, in this tab or another. It counts as a hint, unless it was too early to tell. A packing that Check or Hint helped to make never earns three stars, until the pack is started over.
+- If the page knows that the packing can be finished, Hint adds exactly one thing from the ground, perhaps by stuffing it. Nothing else moves, and the packing can still be finished.
+- Otherwise Hint only takes things out, so that what's left, once it has fallen, can be finished. It takes out the fewest that will do. Contents count as things: they can leave alone, and they go with their holder. If even the fewest would leave more than five on the ground, it takes out as few as it can find. The news names them all, and then any overload.
+- Each hint is one step of Undo. Hints alone win from any bag, and in a run of hints only the first takes anything out.
+- Both buttons put back whatever is held, and judge the bag itself. Both are disabled once the pack is solved. Each answers within two seconds, and never about a bag that has since changed.
+- On a phone 320 pixels wide, all the buttons fit, and news of any length can be read whole, clear of the hand bar.
 
 ## What's proved
 
