@@ -4,7 +4,7 @@ import ./bags { Bag, Room }
 import ./deals { Deal }
 import ./items { Item }
 import ./loads { Loads }
-import ./pieces { Piece }
+import ./pieces { Piece, poses_of }
 import ./shapes { Cell }
 
 // `spare` is how many cells the solution may leave empty.
@@ -118,9 +118,4 @@ fn fill_hollows(edit pieces: List<Piece>, unused: [Item]) {
 fn strain(bag: Bag) -> Int {
   borne = Loads(bag)
   bag.items().sum(item => borne.reaching(item).tenths() * 10 / max(item.limit, 1))
-}
-
-fn poses_of(item: Item) -> List<Piece> {
-  turns = if item.is_small() { 1 } else { 4 }
-  item.forms().flat_map(form => List.filled_by(turns, i => Piece { form, turns: i }))
 }

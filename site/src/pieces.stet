@@ -10,6 +10,12 @@ pub data Piece {
   inside: Item? = none,
 }
 
+// Each of the item's forms in each of its turns. Some of these may cover the same cells.
+pub fn poses_of(item: Item) -> List<Piece> {
+  turns = if item.is_small() { 1 } else { 4 }
+  item.forms().flat_map(form => List.filled_by(turns, i => Piece { form, turns: i }))
+}
+
 pub fn Piece.item(self) -> Item { @form.item }
 
 // Whether the item is this piece, or is inside it.
