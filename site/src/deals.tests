@@ -1,5 +1,5 @@
-import random { Rng }
-import ./fixtures { bag_of, piece }
+import random
+import ./fixtures { bag_of, muddled, piece }
 import ./quests { Number, Quest }
 
 test "an arrangement isn't a deal if it lacks the crown or crushes something" {
@@ -63,26 +63,6 @@ fn expect_hints_to_win(dealt: Deal, from: Bag) {
   }
 
   expect Set.of(bag.items()) == Set.of(dealt.items()) and Loads(bag).crushed().is_empty()
-}
-
-// The bag after a player has tried that many moves at random, with the things that were dealt.
-fn muddled(dealt: Deal, take bag: Bag, moves: Int, edit rng: Rng) -> Bag {
-  items = dealt.items()
-  for _ in 0..moves {
-    item = items[rng.below(items.size)]
-    form = rng.choice(item.forms()) else panic("every item has a form")
-    (x, y) = (rng.below(bag.room.width), rng.below(bag.room.height))
-    holder = rng.choice(bag.pieces.filter(it => it.form.is_hollow()))
-    changed = match rng.below(6) {
-      0 => some(bag.without(item))
-      1 | 2 if item.is_small() and holder is some(hollow) => bag.stuffing(item, hollow.item())
-      else => bag.placing(piece(form, x, y, turns: rng.below(4)))
-    }
-
-    bag = changed else bag
-  }
-
-  bag
 }
 
 test "hints win from a bag that a player has made" (number: Number, seed: Int) {

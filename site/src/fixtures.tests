@@ -1,6 +1,7 @@
 // Short ways for tests to build pieces and bags.
-import random
+import random { Rng }
 import ./bags { Bag, Room }
+import ./deals { Deal }
 import ./items { Form, Item }
 import ./pieces { Piece }
 import ./shapes { Cell, Turns }
@@ -33,4 +34,33 @@ pub fn jumble(seed: Int) -> Bag {
   }
 
   bag
+}
+
+// The bag after a player has tried that many moves at random, with the things that were dealt.
+pub fn muddled(dealt: Deal, take bag: Bag, moves: Int, edit rng: Rng) -> Bag {
+  items = dealt.items()
+  for _ in 0..moves {
+    item = items[rng.below(items.size)]
+    form = rng.choice(item.forms()) else panic("every item has a form")
+    (x, y) = (rng.below(bag.room.width), rng.below(bag.room.height))
+    holder = rng.choice(bag.pieces.filter(it => it.form.is_hollow()))
+    changed = match rng.below(6) {
+      0 => some(bag.without(item))
+      1 | 2 if item.is_small() and holder is some(hollow) => bag.stuffing(item, hollow.item())
+      else => bag.placing(piece(form, x, y, turns: rng.below(4)))
+    }
+
+    bag = changed else bag
+  }
+
+  bag
+}
+
+pub fn on_ground(dealt: Deal, bag: Bag) -> List<Item> { dealt.items().filter(it => not bag.has(it)) }
+
+// The solution with a few things out and a few moved, which may or may not spoil it.
+pub fn near_miss(dealt: Deal, edit rng: Rng) -> Bag {
+  var bag = dealt.solution
+  for item in rng.sample(dealt.items(), rng.below(4)) { bag = bag.without(item) }
+  muddled(dealt, bag, rng.below(12), edit rng)
 }

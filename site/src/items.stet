@@ -79,7 +79,7 @@ pub table Form      | item: Item | label: Str     | picture: Str {
 }
 
 // Every hollow is two cells in a line, so anything of that size fits in any of them.
-const hollow_size = 2
+pub const hollow_size = 2
 
 const form_shapes: List<Shape> = Form.all.map(form => Shape.from_picture(form.picture))
 
