@@ -50,3 +50,18 @@ fn can_add(room: Room, pieces: [Piece], taken: [Cell], ground: [(Item, List<Spac
 
   false
 }
+
+// Whether the packing can be finished once exactly that many things have left it. It takes them out
+// one by one, and only ever the `candidates`.
+pub fn can_be_cleared(bag: Bag, things: [Item], candidates: [Item], count: Int) -> Bool {
+  if count == 0 { return can_be_finished(bag, things.filter(item => not bag.has(item))) }
+  for index, item in candidates {
+    after = bag.without(item)
+    gone = bag.items().size - after.items().size
+    if 0 < gone <= count and can_be_cleared(after, things, candidates[index + 1..], count - gone) {
+      return true
+    }
+  }
+
+  false
+}

@@ -46,6 +46,21 @@ pub fn Pile.cells(self) -> Cells {
   cells
 }
 
+// Takes the items out, and lets the rest fall.
+pub fn Pile.without(take self, leaving: [Item]) -> Pile {
+  @blocks.retain(block => not leaving.has(block.piece.item()))
+  for edit block in @blocks {
+    if block.piece.inside is some(item) and leaving.has(item) { block.piece.inside = none }
+  }
+
+  loop {
+    solid = @cells() | @floor
+    index = @blocks.find_where(block => under(block.cells) & solid == 0) else return self
+    edit falling = @blocks[index]
+    falling = Block { piece: falling.piece.lowered(), cells: falling.cells << row }
+  }
+}
+
 // Whether every block could be held up and none crushed, at best. The best is that each `open` cell
 // comes to bear its share, and passes nothing on. With no open cells, the answer is exact.
 pub fn Pile.may_hold(self, open: Cells) -> Bool {

@@ -1,3 +1,4 @@
+import random
 import ./fixtures { bag_of, jumble, piece }
 import ./loads { Loads }
 
@@ -27,4 +28,12 @@ test "an open cell may share a load, or hold up what's in the air" {
   expect overloaded.may_hold(beside) and not overloaded.may_hold(0)
   hanging = Pile(room, [piece(:ingot_lying, 0, 1)])
   expect hanging.may_hold(beside) and not hanging.may_hold(0)
+}
+
+test "a pile falls as its bag does" (seed: Int) {
+  var bag = jumble(seed), rng = random.new(seed)
+  leaving = bag.items().filter(_ => rng.below(3) == 0)
+  pile = Pile(bag.room, bag.pieces).without(leaving)
+  for item in leaving { bag = bag.without(item) }
+  expect pile == Pile(bag.room, bag.pieces)
 }

@@ -1,4 +1,5 @@
-// Searches for a way to finish a packing.
+// Searches for a way to finish a packing, and for the fewest things to take out if there's none.
+import random { Rng }
 import ./bags { Room }
 import ./items { Form, Item }
 import ./pieces { Piece, poses_of }
@@ -10,19 +11,91 @@ pub const sure_ground = 5
 // With more on the ground, it may do this much work. Work is counted and not timed, so that a bag
 // always gets the same answer. A million takes about three milliseconds on a laptop.
 const work_to_finish = 50_000_000
+const work_to_clear = 80_000_000
+const first_turn = 100_000
 
 const is_hollow: List<Bool> = Form.all.map(form => form.is_hollow())
 const can_be_hollow: List<Bool> = Item.all.map(item => item.forms().any(form => form.is_hollow()))
 
-// `found` has every piece of the finished bag.
-pub type Finding = found(List<Piece>) | impossible | gave_up
+// What to take out, and every piece of the bag when what's left has been finished.
+pub data Way { leaving: List<Item>, finished: List<Piece> }
+
+pub type Finding = found(Way) | impossible | gave_up
 
 type Search { pile: Pile, work_left: Int }
 
+// Looks for a way that takes nothing out.
 export fn finish(room: Room, packed: [Piece], ground: [Item]) -> Finding {
-  work_left = if ground.size <= sure_ground { Int.max_value() } else { work_to_finish }
-  var search = Search { pile: Pile(room, packed), work_left }
-  search.run(places_for(ground, room), ground)
+  var work = if ground.size <= sure_ground { Int.max_value() } else { work_to_finish }
+  first_way([[]], Pile(room, packed), places_for(ground, room), ground, edit work)
+}
+
+// Tries taking out one thing, then two, and so on. Returns none if it finds nothing better than
+// taking out everything.
+export fn clear_way(room: Room, packed: [Piece], ground: [Item]) -> Way? {
+  things = packed.flat_map(piece => piece.items())
+  (pile, places) = (Pile(room, packed), places_for(things + ground, room))
+  choices = choices_among(packed)
+  var spare = work_to_clear
+  for count in 1..things.size {
+    // Half of the work is kept back, for as long as there's more that could be taken out.
+    is_sure = ground.size + count <= sure_ground
+    kept_back = if count + 1 < things.size { spare / 2 } else { 0 }
+    var work = if is_sure { Int.max_value() } else { spare - kept_back }
+    finding = first_way(choices.filter(it => it.size == count), pile, places, ground, edit work)
+    if finding is :found(way) { return way }
+    if not is_sure { spare = kept_back + work }
+  }
+
+  none
+}
+
+// Every set of things that could be taken out. Contents can leave alone, and go with their holder.
+fn choices_among(packed: [Piece]) -> List<List<Item>> {
+  var choices: List<List<Item>> = [[]]
+  for piece in packed {
+    var more = choices.map(it => it + piece.items())
+    if piece.inside is some(inside) { more += choices.map(it => it + [inside]) }
+    choices += more
+  }
+
+  choices
+}
+
+// An unlucky start can waste any amount of work. So the choices take turns, and each round begins
+// afresh, with longer turns and the places in a slightly different order.
+fn first_way(
+  take choices: List<List<Item>>,
+  pile: Pile,
+  likeliest_first: [Block],
+  ground: [Item],
+  edit work_left: Int,
+) -> Finding {
+  var places: List<Block> = likeliest_first, turn = first_turn, rng = random.new(1)
+  while not choices.is_empty() {
+    for leaving in replace(edit choices, []) {
+      if work_left <= 0 { return :gave_up }
+      work = min(turn, work_left)
+      var search = Search { pile: pile.without(leaving), work_left: work }
+      taken = search.pile.cells()
+      if search.fill(places, leaving + ground, taken, ~taken) {
+        return :found(Way { leaving, finished: search.pile.pieces() })
+      }
+
+      if search.work_left < 0 { choices.push(leaving) }
+      work_left -= work - search.work_left
+    }
+
+    places = jostled(likeliest_first, edit rng)
+    turn *= 3
+  }
+
+  :impossible
+}
+
+fn jostled(places: [Block], edit rng: Rng) -> List<Block> {
+  ranks = List.filled_by(places.size, index => (index + rng.below(places.size / 3 + 1), index))
+  ranks.sorted().map(rank => places[rank.1])
 }
 
 // Every way for one of the items to lie in an empty bag, with the likeliest first.
@@ -50,12 +123,6 @@ fn risk(piece: Piece, room: Room) -> Int {
   above = cells.filter(cell => not cells.any(it => it.below() == cell)).sum(cell => cell.y)
   height = cells.sum(cell => room.height - 1 - cell.y)
   100 * above / (item.limit + 1) + 25 * height * item.weight / item.size.pow(2) - 20 * item.size
-}
-
-fn Search.run(edit self, places: [Block], ground: [Item]) -> Finding {
-  taken = @pile.cells()
-  if @fill(places, ground, taken, ~taken) { return :found(@pile.pieces()) }
-  if @work_left < 0 { :gave_up } else { :impossible }
 }
 
 // Adds all the ground to the pile, or else returns false and leaves the pile as it was. The places

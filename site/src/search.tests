@@ -9,7 +9,8 @@ import ./quests { Quest }
 fn finds(bag: Bag, ground: [Item]) -> Bool {
   finding = finish(bag.room, bag.pieces, ground)
   expect finding != :gave_up
-  :found(pieces) = finding else return false
+  :found(way) = finding else return false
+  pieces = way.finished
   finished = Bag.holding(bag.room, pieces) else panic("the pieces don't fit")
   expect finished.pieces == pieces and Loads(finished).crushed().is_empty()
   expect Set.of(finished.items()) == Set.of(bag.items() + ground)
@@ -62,4 +63,37 @@ test "with more on the ground, a real try can still answer either way" {
   bag = bag_of(7, 6, [piece(:eggs_lying, 2, 5)])
   expect finds(bag, on_ground(Quest(26).deal, bag))
   expect not finds(bag, on_ground(Quest(33).deal, bag))
+}
+
+test "contents can leave alone, and count as a thing when they go with their holder" {
+  // The ingot in the boot is too much for the bottle. There's room for it beside them.
+  bag = bag_of(3, 4, [piece(:bottle_lying, 0, 3), piece(:boot_open, 0, 0, inside: :ingot)])
+  expect choices_among(bag.pieces).map(it => it.size).sorted() == [0, 1, 1, 2, 2, 3]
+  expect choices_among(bag.pieces).has([:ingot]) and not choices_among(bag.pieces).has([:boot])
+  expect clear_way(bag.room, bag.pieces, [])?.leaving.size == 1
+}
+
+test "what's taken out is enough, and no fewer would do, by trying everything" {
+  set_time_limit(120s)
+  var counts = Set<Int>()
+  for number in 1..=60 {
+    quest = Quest(number)
+    var rng = random.new(number)
+    for bag in [quest.start] + List.filled_by(5, _ => near_miss(quest.deal, edit rng)) {
+      (things, ground) = (quest.deal.items(), on_ground(quest.deal, bag))
+      if ground.size > 5 or finds(bag, ground) { continue }
+      leaving = clear_way(bag.room, bag.pieces, ground)?.leaving else bag.items()
+      var cleared = bag
+      for item in leaving { cleared = cleared.without(item) }
+      expect on_ground(quest.deal, cleared).size == ground.size + leaving.size
+      expect finds(cleared, on_ground(quest.deal, cleared))
+      for fewer in 1..min(leaving.size, 6 - ground.size) {
+        expect not model.can_be_cleared(bag, things, bag.items(), fewer)
+      }
+
+      _ = counts.add(leaving.size)
+    }
+  }
+
+  expect [1, 2, 3, 4].all(count => counts.has(count))
 }
