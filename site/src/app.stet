@@ -1,3 +1,4 @@
+import site
 import widgets/tooltips { Tooltips }
 import ./views/masthead { Masthead }
 import ./art/materials { Patterns }
@@ -8,6 +9,9 @@ import ./keys
 import ./pointer
 import ./views/panel { Panel }
 import ./views/stage { Dragged, Stage }
+
+// The search works on sets of 64 bits, which are slow in JavaScript.
+const config = site.Config { wasm: ["site/src/search"] }
 
 view Page() {
   <div

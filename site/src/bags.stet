@@ -200,43 +200,6 @@ pub fn Bag.placing(self, piece: Piece) -> Bag? {
   settled(@room, adding(@room, others, piece))
 }
 
-// Places the piece, and takes out what's on its cells. Nothing falls until it's in, so nothing can
-// fall into its way. Returns none if it wouldn't fit even an empty bag.
-pub fn Bag.forcing(self, piece: Piece) -> Bag? {
-  claim (result is not none)
-    == (@room.has(piece.at) and piece.fits_contents() and @room.encloses(piece))
-
-  claim if result is some(after) { after.room == @room and after.keeps(piece) }
-  claim if result is some(after) {
-    every item: Item {
-      if after.has(item) { @has(item) or piece.has(item) }
-    }
-  }
-
-  claim if result is some(after) {
-    every other in @pieces {
-      every item: Item {
-        if other.has(item) and other.item() != piece.item() and not other.overlaps(piece) {
-          after.has(item)
-        }
-      }
-    }
-  }
-
-  lifted = lifting_both(@room, @pieces, piece)
-  others = clear_of(@room, lifted, piece)
-  prove every item: Item {
-    if is_among(others, item) { is_among(lifted, item) }
-  }
-
-  prove every other in @pieces {
-    emptied_for(other, piece).overlaps(piece) == other.overlaps(piece)
-  }
-
-  if not fits(@room, others, piece) { return none }
-  settled(@room, adding(@room, others, piece))
-}
-
 // Puts the item inside the holder, or returns none unless that's in the bag, open and empty.
 pub fn Bag.stuffing(self, item: Item, holder: Item) -> Bag? {
   claim (result is not none) == (any it in @pieces {
@@ -337,22 +300,6 @@ fn lifting_both(room: Room, take pieces: List<Piece>, moved: Piece) -> List<Piec
 
   others = lifting(room, pieces, moved.item())
   if moved.inside is some(inside) { lifting(room, others, inside) } else { others }
-}
-
-// The pieces that leave this one's cells free.
-fn clear_of(room: Room, pieces: [Piece], piece: Piece) -> List<Piece> {
-  proved require are_sound(room, pieces)
-  claim are_sound(room, result)
-  claim every other: Piece {
-    result.has(other) == (pieces.has(other) and not other.overlaps(piece))
-  }
-
-  claim every item: Item {
-    is_among(result, item)
-      == (any other in pieces { other.has(item) and not other.overlaps(piece) })
-  }
-
-  pieces.filter(other => not other.overlaps(piece))
 }
 
 fn adding(room: Room, take pieces: List<Piece>, piece: Piece) -> List<Piece> {

@@ -1,11 +1,11 @@
+import ./hints { expect_hints_to_win }
+
 test "a dealt pack fills its bag, and hints alone solve it from a hasty start" (seed: Int) {
   var rng = random.new(seed)
   dealt = deal(Recipe { room: Room { width: 5, height: 4 }, spare: 2 }, edit rng)
   expect dealt.items().sum(item => item.size) >= 18
 
-  var bag = pack_hastily(dealt, edit rng)
+  bag = pack_hastily(dealt, edit rng)
   expect not bag.has(:crown) and bag.items().all(item => dealt.items().has(item))
-  for _ in dealt.items() { bag = dealt.hint(bag)?.bag else bag }
-  expect dealt.items().all(item => bag.has(item)) and Loads(bag).crushed().is_empty()
-  expect dealt.hint(bag) is none
+  _ = expect_hints_to_win(dealt, bag)
 }

@@ -10,9 +10,6 @@ pub type Deal { pub readonly solution: Bag }
   // Every pack dealt has an arrangement that brings everything home intact.
   claim @solution.has(:crown) and Loads(@solution).crushed().is_empty()
 
-// One step toward the solution: the piece that was placed, and the bag after that.
-pub data Hint { piece: Piece, bag: Bag }
-
 pub fn Deal.solved_by(take solution: Bag) -> Deal? {
   claim (result is not none) == (solution.has(:crown) and Loads(solution).crushed().is_empty())
   claim if result is some(deal) { deal.solution == solution }
@@ -28,6 +25,39 @@ pub fn Deal.items(self) -> List<Item> {
   Item.all.filter(item => @solution.has(item))
 }
 
+pub fn Deal.left_out_of(self, bag: Bag) -> List<Item> {
+  claim every item: Item {
+    result.has(item) == (@solution.has(item) and not bag.has(item))
+  }
+
+  @items().filter(item => not bag.has(item))
+}
+
+// The same pack with another solution, or none if these pieces aren't one.
+pub fn Deal.rearranged(self, pieces: [Piece]) -> Deal? {
+  claim if result is some(other) { other.is_same_pack(self) }
+
+  other = try Deal.solved_by(try Bag.holding(@solution.room, pieces))
+  if Item.all.all(item => other.solution.has(item) == @solution.has(item)) { other } else { none }
+}
+
+pub spec fn Deal.is_same_pack(self, other: Deal) -> Bool {
+  @solution.room == other.solution.room
+    and (every item: Item { @solution.has(item) == other.solution.has(item) })
+}
+
+// Whether the solution has every packed piece just as it lies, apart from filling empty hollows.
+pub fn Deal.finishes(self, bag: Bag) -> Bool {
+  claim result == (every packed in bag.pieces {
+    any it in @solution.pieces {
+      (it.form, it.turns, it.at) == (packed.form, packed.turns, packed.at)
+        and (packed.inside is none or packed.inside == it.inside)
+    }
+  })
+
+  bag.pieces.all(packed => @solution.pieces.any(it => it == packed or it.emptied() == packed))
+}
+
 // Walking home with a deal's solution earns all three stars.
 pub proof fn solution_is_flawless(deal: Deal) {
   require outcomes.after_walk(deal.items(), deal.solution) returns _
@@ -38,52 +68,4 @@ pub proof fn solution_is_flawless(deal: Deal) {
   prove every item in deal.items() { not Loads(deal.solution).crushed().has(item) }
 
   outcomes.stars_follow_the_bag(deal.items(), deal.solution, false)
-}
-
-// Places the lowest piece of the solution that isn't in place yet, and takes out what's in its way.
-pub fn Deal.hint(self, bag: Bag) -> Hint? {
-  // Whatever a player has done with the bag, there's a hint until all the solution is in place.
-  claim if bag.room == @solution.room {
-    (result is none) == (every it in @solution.pieces { is_in_place(it, bag) })
-  }
-
-  // A hint puts in a piece of the solution, and brings in nothing else.
-  claim if result is some(hint) {
-    @solution.pieces.has(hint.piece)
-      and hint.bag.keeps(hint.piece)
-      and hint.bag.room == bag.room
-      and (every item: Item {
-        if hint.bag.has(item) { bag.has(item) or hint.piece.has(item) }
-      })
-  }
-
-  // It's never spent on a piece that's in place already.
-  claim if result is some(hint) { not is_in_place(hint.piece, bag) }
-
-  // A packed thing stays packed unless it's on the cells that the hint needs, and so do its
-  // contents unless the hint is about their holder.
-  claim if result is some(hint) {
-    every other in bag.pieces {
-      if not other.overlaps(hint.piece) {
-        every item: Item {
-          if other.has(item) and other.item() != hint.piece.item() { hint.bag.has(item) }
-        }
-      }
-    }
-  }
-
-  piece = try loads.bottom_up(@solution).first_where(it => not is_in_place(it, bag))
-  Hint { piece, bag: try bag.forcing(piece) }
-}
-
-// This compares cells, since a piece may look the same after a turn.
-fn is_in_place(piece: Piece, bag: Bag) -> Bool {
-  claim result == (any it in bag.pieces {
-    it.item() == piece.item()
-      and it.inside == piece.inside
-      and (every cell in it.cells() { piece.covers(cell) })
-  })
-
-  packed = bag.piece_of(piece.item()) else return false
-  packed.inside == piece.inside and packed.cells().all(cell => piece.covers(cell))
 }

@@ -56,8 +56,6 @@ pub fn muddled(dealt: Deal, take bag: Bag, moves: Int, edit rng: Rng) -> Bag {
   bag
 }
 
-pub fn on_ground(dealt: Deal, bag: Bag) -> List<Item> { dealt.items().filter(it => not bag.has(it)) }
-
 // The solution with a few things out and a few moved, which may or may not spoil it.
 pub fn near_miss(dealt: Deal, edit rng: Rng) -> Bag {
   var bag = dealt.solution

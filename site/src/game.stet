@@ -3,6 +3,7 @@ import router
 import storage
 import ./bags { Bag }
 import ./hands { Hand, Point }
+import ./hints
 import ./items { Form, Item }
 import ./loads { Loads }
 import ./outcomes
@@ -23,6 +24,9 @@ pub var quest = Quest(@number_in_address else @progress.latest)
 var timeline = Timeline(@quest.start)
 pub live bag = @timeline.bag
 pub var hand: Hand? = none
+
+// The solution that the last hint was working toward, and at first the dealer's.
+var plan = @quest.deal
 
 pub var has_set_off = false
 
@@ -71,6 +75,7 @@ task catch_up {
 fn open(number: Number) {
   if number != @quest.number { @quest = Quest(number) }
   @timeline = Timeline(@quest.start)
+  @plan = @quest.deal
   reset()
   resume()
   @saved.change(it => it.latest = number)
@@ -160,15 +165,19 @@ pub fn let_go() {
 pub fn take_out() {
   item = @held else return
   after = @bag.without(item)
-  change(after, if @bag.has(item) { words.taken_out(item, @bag, after) } else { "" })
+  change(after, if @bag.has(item) { words.taken_out([item], @bag, after) } else { "" })
 }
 
 pub fn tip_out() { change(Bag(@bag.room), "You tip everything out.") }
 
 pub fn take_hint() {
-  hint = @quest.deal.hint(@bag) else return
+  hint = hints.next(@bag, @plan) else return
+  @plan = hint.plan
   @timeline.count_hint()
-  change(hint.bag, words.packed(hint.piece.item(), @bag, hint.bag))
+  change(hint.bag, match hint.move {
+    :add(item) => words.packed(item, @bag, hint.bag)
+    :take_out(items) => words.taken_out(items, @bag, hint.bag)
+  })
 }
 
 pub fn step_back() {

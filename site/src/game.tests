@@ -1,6 +1,6 @@
 import random
 import test_tabs { BrowserTab, css, open_tab }
-import ./playing { card, drawn_at, handle, news }
+import ./playing { card, drawn_at, handle, in_hand, news }
 
 with test_tabs
 
@@ -31,9 +31,36 @@ test "an undo empties the hand, so that a boot can't bring back a bottle that ha
 test "hints clear the way, say what they did, and stop when the pack is solved" {
   tab = open_tab("/?pack=2")
   tab.click("Hint")
-  expect news(tab) == "You pack the gold. That leaves the eggs on the ground."
-  for _ in 0..3 { tab.click("Hint") }
+  expect news(tab) == "You take out the gold, the bread and the eggs."
+  for _ in 0..4 { tab.click("Hint") }
   expect tab.texts(css(".tally")) == ["5 of 5 packed"] and tab.is_disabled("Hint")
+}
+
+test "a hint takes out the fewest in one step, and the next ones leave the boot where it fell" {
+  tab = open_tab("/?pack=3")
+  tab.click("Hint")
+  expect news(tab) == "You take out the rope and the bottle." and drawn_at(tab, :boot) == (2, 1)
+  tab.click("Undo")
+  expect on_cards(tab, ".packed") == [:rope, :boot, :bottle] and tab.is_disabled("Undo")
+  tab.click("Redo")
+  expect on_cards(tab, ".packed") == [:boot]
+
+  var said = List<Text>()
+  for _ in 0..3 {
+    tab.click("Hint")
+    said.push(news(tab))
+    expect drawn_at(tab, :boot) == (2, 1)
+  }
+
+  expect said.has("You stuff the bottle into the boot.") and tab.is_disabled("Hint")
+}
+
+test "a hint puts back what's held, and judges the bag and not the preview" {
+  tab = open_tab("/")
+  handle(tab, :blanket, "f")
+  tab.click("Hint")
+  expect news(tab) == "You take out the bottle." and in_hand(tab) is none
+  expect drawn_at(tab, :blanket) == (1, 1)
 }
 
 test "taking out the boot says that its bottle has gone too" {
@@ -84,9 +111,15 @@ test "after any move, the news names just what else has left, and just what's ov
       after = on_cards(tab, ".packed")
       spilled = before.filter(item => moved != item and not after.has(item))
       strained = on_cards(tab, ".overloaded")
-      expect named_after(tab, " That leaves ") == spilled
+      if moved is none {
+        expect named_after(tab, "You take out ") == spilled
+          and not news(tab).contains("That leaves")
+      } else {
+        expect named_after(tab, " That leaves ") == spilled
+      }
+
       expect named_after(tab, " There’s too much on ") == strained
-      if news(tab).starts_with("You take out") {
+      if moved is not none and news(tab).starts_with("You take out") {
         spills += spilled.size
         overloads += strained.size
       }

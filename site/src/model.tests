@@ -32,9 +32,8 @@ fn spaces(item: Item, bag: Bag) -> List<Space> {
 }
 
 fn can_add(room: Room, pieces: [Piece], taken: [Cell], ground: [(Item, List<Space>)]) -> Bool {
-  (item, choices) = ground.first() else {
-    return Loads(Bag.holding(room, pieces) else panic("they fit")).crushed().is_empty()
-  }
+  (item, choices) = ground.first()
+    else return Loads(Bag.holding(room, pieces) else panic("they fit")).crushed().is_empty()
 
   for space in choices {
     if space.cells.any(cell => taken.has(cell)) { continue }
@@ -54,7 +53,10 @@ fn can_add(room: Room, pieces: [Piece], taken: [Cell], ground: [(Item, List<Spac
 // Whether the packing can be finished once exactly that many things have left it. It takes them out
 // one by one, and only ever the `candidates`.
 pub fn can_be_cleared(bag: Bag, things: [Item], candidates: [Item], count: Int) -> Bool {
-  if count == 0 { return can_be_finished(bag, things.filter(item => not bag.has(item))) }
+  if count == 0 {
+    return can_be_finished(bag, things.filter(item => not bag.has(item)))
+  }
+
   for index, item in candidates {
     after = bag.without(item)
     gone = bag.items().size - after.items().size

@@ -68,6 +68,8 @@ pub fn Piece.fits_contents(self) -> Bool {
 
 pub fn Piece.moved_to(self, at: Cell) -> Piece { Piece { ..self, at } }
 
+pub fn Piece.emptied(self) -> Piece { Piece { ..self, inside: none } }
+
 pub fn Piece.lowered(self) -> Piece {
   claim result == Piece { ..self, at: result.at }
     and result.at.x == @at.x

@@ -35,7 +35,7 @@ test "a reload doesn't forget a hint" with test_tabs {
 
 test "a hint stays with its own pack, through a visit to another" with test_tabs {
   tab = open_tab("/?pack=2")
-  for _ in 0..4 { tab.click("Hint") }
+  for _ in 0..5 { tab.click("Hint") }
   for (number, stars) in [(1, 3), (2, 2)] {
     tab.click("Packs")
     tab.click(css("a[href='?pack={number}']"))
@@ -148,7 +148,7 @@ test "two tabs keep each other's packs and stars" with test_tabs {
   set_time_limit(120s)
   (first, second) = (open_tab("/?pack=1"), open_tab("/?pack=2"))
   solve_first_pack(first)
-  for _ in 0..4 { second.click("Hint") }
+  for _ in 0..5 { second.click("Hint") }
   for tab in [first, second] { tab.click("Walk home") }
 
   second.reload()

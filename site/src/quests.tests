@@ -2,8 +2,9 @@ import codec
 import sha256
 import test_tabs { css, open_tab }
 import ./hands { Hand }
+import ./hints { expect_hints_to_win }
 import ./items { Item }
-import ./loads { Loads }
+import ./loads
 import ./pieces { Piece }
 import ./playing { drawn_at }
 
@@ -12,12 +13,12 @@ test "every pack starts without its crown, and hints can bring it all home" {
   for number in 1..=last_number {
     quest = Quest(number)
     wanted = quest.deal.items()
-    var bag = quest.start
+    bag = quest.start
     expect bag.room == quest.deal.solution.room and bag.room == room(number)
     expect not bag.has(:crown) and bag.items().all(item => wanted.has(item))
 
-    for _ in wanted { bag = quest.deal.hint(bag)?.bag else bag }
-    expect wanted.all(item => bag.has(item)) and Loads(bag).crushed().is_empty()
+    // The crown won't fit, so something has to come out, but never everything.
+    expect 0 < expect_hints_to_win(quest.deal, bag) < bag.items().size
   }
 }
 

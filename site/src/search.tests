@@ -1,6 +1,6 @@
 import random
 import ./bags { Bag }
-import ./fixtures { bag_of, near_miss, on_ground, piece }
+import ./fixtures { bag_of, near_miss, piece }
 import ./loads { Loads }
 import ./model
 import ./quests { Quest }
@@ -46,7 +46,7 @@ test "with five or fewer on the ground, the search agrees with trying everything
     var rng = random.new(number)
     for _ in 0..10 {
       bag = near_miss(dealt, edit rng)
-      ground = on_ground(dealt, bag)
+      ground = dealt.left_out_of(bag)
       if ground.size > 5 { continue }
       is_found = finds(bag, ground)
       expect is_found == model.can_be_finished(bag, ground)
@@ -61,8 +61,8 @@ test "with more on the ground, a real try can still answer either way" {
   // Eggs on the floor need two empty cells over them. Pack 26 can spare three, and pack 33 only
   // one.
   bag = bag_of(7, 6, [piece(:eggs_lying, 2, 5)])
-  expect finds(bag, on_ground(Quest(26).deal, bag))
-  expect not finds(bag, on_ground(Quest(33).deal, bag))
+  expect finds(bag, Quest(26).deal.left_out_of(bag))
+  expect not finds(bag, Quest(33).deal.left_out_of(bag))
 }
 
 test "contents can leave alone, and count as a thing when they go with their holder" {
@@ -80,13 +80,13 @@ test "what's taken out is enough, and no fewer would do, by trying everything" {
     quest = Quest(number)
     var rng = random.new(number)
     for bag in [quest.start] + List.filled_by(5, _ => near_miss(quest.deal, edit rng)) {
-      (things, ground) = (quest.deal.items(), on_ground(quest.deal, bag))
+      (things, ground) = (quest.deal.items(), quest.deal.left_out_of(bag))
       if ground.size > 5 or finds(bag, ground) { continue }
       leaving = clear_way(bag.room, bag.pieces, ground)?.leaving else bag.items()
       var cleared = bag
       for item in leaving { cleared = cleared.without(item) }
-      expect on_ground(quest.deal, cleared).size == ground.size + leaving.size
-      expect finds(cleared, on_ground(quest.deal, cleared))
+      expect quest.deal.left_out_of(cleared).size == ground.size + leaving.size
+      expect finds(cleared, quest.deal.left_out_of(cleared))
       for fewer in 1..min(leaving.size, 6 - ground.size) {
         expect not model.can_be_cleared(bag, things, bag.items(), fewer)
       }

@@ -16,17 +16,17 @@ pub fn packed(item: Item, before: Bag, after: Bag) -> Text {
     none => "You pack the {item.noun()}."
   }
 
-  move + aftermath(item, before, after)
+  move + aftermath([item], before, after)
 }
 
-pub fn taken_out(item: Item, before: Bag, after: Bag) -> Text {
-  "You take out the {item.noun()}." + aftermath(item, before, after)
+pub fn taken_out(items: [Item], before: Bag, after: Bag) -> Text {
+  "You take out {listed(items)}." + aftermath(items, before, after)
 }
 
-// What else has left the bag now that the item has been moved, and what's overloaded.
-fn aftermath(moved: Item, before: Bag, after: Bag) -> Text {
+// What else has left the bag now that these have been moved, and what's overloaded.
+fn aftermath(moved: [Item], before: Bag, after: Bag) -> Text {
   var sentences = ""
-  spilled = before.items().filter(it => it != moved and not after.has(it))
+  spilled = before.items().filter(it => not moved.has(it) and not after.has(it))
   if not spilled.is_empty() {
     sentences.add(" That leaves {listed(spilled)} on the ground.")
   }

@@ -52,7 +52,7 @@ view Actions() {
       <Icon name={icons.package_open}/>"Tip out"
     </button>
     <button
-      data-tip="Puts one thing in its place, and takes out what’s in the way"
+      data-tip="Packs one more thing, or takes out what has to go. It costs the third star."
       disabled={game.is_solved}
       on.click={game.take_hint()}
     >
