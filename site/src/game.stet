@@ -54,6 +54,9 @@ tested claim if @hand is some(hand) {
   hand.piece.fits_contents() and hand.piece.items().all(item => @quest.deal.solution.has(item))
 }
 
+// Hints follow a solution of this pack, and never of the one before.
+tested claim @plan.solution.room == @bag.room and @plan.items() == @quest.deal.items()
+
 // The address always names the pack, so that it can be shared.
 task follow_address {
   restart on @number_in_address
@@ -86,6 +89,7 @@ fn open(number: Number) {
 fn resume() {
   attempt = @progress.attempts.get(@quest.number) else return
   left = attempt.bag_for(@quest) else return
+  @plan = attempt.plan_for(@quest)
   if (left, attempt.had_hint) == (@bag, @timeline.had_hint) { return }
 
   @timeline = Timeline(left, had_hint: attempt.had_hint)
@@ -93,7 +97,13 @@ fn resume() {
 }
 
 fn save() {
-  (number, attempt) = (@quest.number, Attempt { pieces: @bag.pieces, had_hint: @timeline.had_hint })
+  number = @quest.number
+  attempt = Attempt {
+    pieces: @bag.pieces,
+    had_hint: @timeline.had_hint,
+    plan: if @plan == @quest.deal { [] } else { @plan.solution.pieces },
+  }
+
   @saved.change(it => it.attempts[number] = attempt)
 }
 

@@ -1,6 +1,18 @@
 // Steps and questions that the page's tests share.
-import test_tabs { BrowserTab, css }
+import json
+import test_tabs { BrowserTab, css, open_blank_tab }
 import ./items { Item }
+import ./pieces { Piece }
+import ./progress { Attempt, Progress }
+
+// Opens a pack that was left with these pieces in it.
+pub fn open_with(number: Int, pieces: [Piece]) -> BrowserTab {
+  tab = open_blank_tab()
+  attempts = Map.of([Attempt { pieces, had_hint: false }], it => (number, it))
+  tab.store(:local, "progress", json.encode(Progress { attempts }))
+  tab.visit("/?pack={number}")
+  tab
+}
 
 // Picks up the item by its card, and then presses each of the keys, which have spaces between them.
 pub fn handle(tab: BrowserTab, item: Item, keys: Str) {

@@ -1,12 +1,14 @@
 // What's remembered between visits.
 import json { Json }
 import ./bags { Bag }
+import ./deals { Deal }
 import ./outcomes { Stars }
 import ./pieces { Piece }
 import ./quests { Number, Quest }
 
-// A pack as it was left.
-pub data Attempt { pieces: List<Piece>, had_hint: Bool }
+// A pack as it was left. `plan` is the solution that hints were following, unless it's the
+// dealer's.
+pub data Attempt { pieces: List<Piece>, had_hint: Bool, plan: List<Piece> = [] }
 
 pub data Progress {
   latest: Number = 1,
@@ -24,6 +26,13 @@ pub fn Attempt.bag_for(self, quest: Quest) -> Bag? {
 
   bag = try Bag.holding(quest.start.room, @pieces)
   if bag.items().all(item => quest.deal.solution.has(item)) { bag } else { none }
+}
+
+// What was saved is only believed if it's a solution of this quest.
+pub fn Attempt.plan_for(self, quest: Quest) -> Deal {
+  claim result.is_same_pack(quest.deal)
+
+  quest.deal.rearranged(@plan) else quest.deal
 }
 
 // Any packing of a quest's things is taken up again just as it was left.

@@ -1,8 +1,9 @@
 import random { Rng }
 import test_tabs { BrowserTab, css, open_blank_tab, open_tab }
-import ./fixtures { piece }
+import ./fixtures { bag_of, piece }
+import ./hints
 import ./items { Item }
-import ./playing { drawn_at, handle, packing, solve_first_pack }
+import ./playing { drawn_at, handle, open_with, packing, solve_first_pack }
 
 test "a saved bag is refused if it overlaps, repeats an item, or has what wasn't dealt" {
   pieces: List<Piece> = each(
@@ -31,6 +32,40 @@ test "a reload doesn't forget a hint" with test_tabs {
   tab.click("Walk home")
   tab.click("Hurry")
   expect tab.name_of(css(".verdict .rating")) == "2 of 3 stars"
+}
+
+test "a run of hints goes on through a reload, and in another tab" with test_tabs {
+  set_time_limit(120s)
+
+  // After one hint from this bag, a search that knew nothing of that hint would give up.
+  (dealt, start) = (Quest(495).deal, bag_of(7, 6, [piece(:lantern_lying, 1, 5)]))
+  hint = hints.next(start, dealt) else panic("it isn't solved")
+  expect hints.judge(hint.bag, dealt) == :too_early
+
+  first = open_with(495, start.pieces)
+  second = open_tab("/?pack=495")
+  first.click("Hint")
+  if each(false, true) { second.reload() }
+  second.click("Hint")
+  expect second.texts(css(".tally")) == ["3 of {dealt.items().size} packed"]
+}
+
+test "a saved plan is ignored unless it's a solution of its pack" {
+  plan: List<Piece> = each([], [piece(:crown_whole, 0, 2)], Quest(1).deal.solution.pieces)
+  expect Attempt { pieces: [], had_hint: true, plan }.plan_for(Quest(3)) == Quest(3).deal
+}
+
+test "what was saved before there were plans still opens" with test_tabs {
+  tab = open_blank_tab()
+  tab.store(
+    :local,
+    "progress",
+    `{"latest":3,"attempts":[[3,{"pieces":[{"form":"boot_open","turns":0,"at":{"x":2,"y":1}}],"had_hint":true}]],"best_stars":[[1,3]]}`,
+  )
+  tab.visit("/")
+  expect tab.texts(css(".tally, .total")) == ["3 stars", "1 of 4 packed"]
+  tab.click("Hint")
+  expect tab.texts(css(".tally")) == ["2 of 4 packed"] and drawn_at(tab, :boot) == (2, 1)
 }
 
 test "a hint stays with its own pack, through a visit to another" with test_tabs {
