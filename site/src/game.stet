@@ -25,7 +25,7 @@ var timeline = Timeline(@quest.start)
 pub live bag = @timeline.bag
 pub var hand: Hand? = none
 
-// The solution that the last hint was working toward, and at first the dealer's.
+// The solution that Check or Hint last found, and at first the dealer's.
 var plan = @quest.deal
 
 pub var has_set_off = false
@@ -90,6 +90,9 @@ fn resume() {
   attempt = @progress.attempts.get(@quest.number) else return
   left = attempt.bag_for(@quest) else return
   @plan = attempt.plan_for(@quest)
+
+  // Another tab's Check brings a hint, but isn't a move.
+  if left == @bag and attempt.had_hint { @timeline.count_hint() }
   if (left, attempt.had_hint) == (@bag, @timeline.had_hint) { return }
 
   @timeline = Timeline(left, had_hint: attempt.had_hint)
@@ -179,6 +182,21 @@ pub fn take_out() {
 }
 
 pub fn tip_out() { change(Bag(@bag.room), "You tip everything out.") }
+
+// This keeps the plan that it finds, so that the page still knows once the player has done as it says.
+pub fn check() {
+  put_back()
+  verdict = hints.judge(@bag, @plan)
+  @news = words.judged(verdict)
+  @plan = match verdict {
+    :finishable(found) => found
+    :stuck(clearing) => clearing.plan
+    :too_early => return
+  }
+
+  @timeline.count_hint()
+  save()
+}
 
 pub fn take_hint() {
   hint = hints.next(@bag, @plan) else return

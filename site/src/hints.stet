@@ -9,7 +9,10 @@ import ./search
 
 // A plan is the pack with whichever of its solutions is being followed. A search can't be counted
 // on to find one twice, so each hint hands its plan to the next.
-pub type Verdict = finishable(plan: Deal) | stuck | too_early
+pub type Verdict = finishable(plan: Deal) | stuck(Clearing) | too_early
+
+// What's to be taken out, in the cards' order, the bag that's left, and a plan that finishes it.
+pub data Clearing { leaving: List<Item>, bag: Bag, plan: Deal }
 
 pub type Move = add(Item) | take_out(List<Item>)
 
@@ -20,15 +23,20 @@ pub fn judge(bag: Bag, plan: Deal) -> Verdict {
   if plan.finishes(bag) { return :finishable(plan) }
   match search.finish(bag.room, bag.pieces, plan.left_out_of(bag)) {
     :found(way) => :finishable(checked(way.finished, bag, plan))
-    :impossible => :stuck
+    :impossible => :stuck(clearing(bag, plan))
     :gave_up => :too_early
   }
 }
 
 // Returns none if there's nothing left to do.
 pub fn next(bag: Bag, plan: Deal) -> Hint? {
-  :finishable(found) = judge(bag, plan) else return clearing(bag, plan)
-  adding(bag, found)
+  cleared = match judge(bag, plan) {
+    :finishable(found) => return adding(bag, found)
+    :stuck(named) => named
+    :too_early => clearing(bag, plan)
+  }
+
+  Hint { move: :take_out(cleared.leaving), bag: cleared.bag, plan: cleared.plan }
 }
 
 // Adds the lowest thing that's missing, which therefore has all its supports and doesn't fall.
@@ -43,13 +51,13 @@ fn adding(bag: Bag, plan: Deal) -> Hint? {
   none
 }
 
-fn clearing(bag: Bag, plan: Deal) -> Hint {
+fn clearing(bag: Bag, plan: Deal) -> Clearing {
   way = search.clear_way(bag.room, bag.pieces, plan.left_out_of(bag))
     else search.Way { leaving: bag.items(), finished: plan.solution.pieces }
   var after = bag
   for item in way.leaving { after = after.without(item) }
   leaving = plan.left_out_of(after).filter(item => bag.has(item))
-  Hint { move: :take_out(leaving), bag: after, plan: checked(way.finished, after, plan) }
+  Clearing { leaving, bag: after, plan: checked(way.finished, after, plan) }
 }
 
 fn checked(finished: [Piece], bag: Bag, plan: Deal) -> Deal {

@@ -20,6 +20,11 @@ pub fn expect_hints_to_win(dealt: Deal, from: Bag) -> Int {
         expect items == dealt.items().filter(it => bag.has(it) and not hint.bag.has(it))
         expect hint.bag.items().size == bag.items().size - items.size
         taken_out = items.size
+
+        // Check names the same things, and the plan that it keeps doesn't change them.
+        if judge(bag, plan) is :stuck(named) {
+          expect named.leaving == items and next(bag, named.plan) == hint
+        }
       }
     }
 

@@ -50,3 +50,9 @@ pub fn solve_first_pack(tab: BrowserTab) {
   handle(tab, :bottle, "r right right enter")
   handle(tab, :crown, "enter")
 }
+
+pub fn walk_home(tab: BrowserTab) -> Text {
+  tab.click("Walk home")
+  tab.click("Hurry")
+  "{tab.texts(css(".verdict h2")).join("")}: {tab.name_of(css(".verdict .rating"))}"
+}

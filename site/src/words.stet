@@ -1,5 +1,6 @@
 // Sentences about a bag.
 import ./bags { Bag }
+import ./hints { Verdict }
 import ./items { Item }
 import ./loads { Loads }
 
@@ -21,6 +22,14 @@ pub fn packed(item: Item, before: Bag, after: Bag) -> Text {
 
 pub fn taken_out(items: [Item], before: Bag, after: Bag) -> Text {
   "You take out {listed(items)}." + aftermath(items, before, after)
+}
+
+pub fn judged(verdict: Verdict) -> Text {
+  match verdict {
+    :finishable(_) => "This can be finished."
+    :stuck(clearing) => "This can’t be finished as it lies. Take out {listed(clearing.leaving)}."
+    :too_early => "It’s too early to tell."
+  }
 }
 
 // What else has left the bag now that these have been moved, and what's overloaded.

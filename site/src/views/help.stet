@@ -30,6 +30,12 @@ pub view Help(on.close) {
           <strong>"It can always be done. "</strong>
           "You win one star for the crown, two for everything, and three if you took no hint."
         </p>
+        <p>
+          <strong>"If you’re stuck. "</strong>
+          "Check says whether your packing can be finished as it lies. Hint packs one more thing, "
+          "or takes out what has to go. Each costs the third star, unless Check says that it’s too "
+          "early to tell."
+        </p>
       </div>
       <div class="stack">
         <p>"Enter picks up a card’s item, and drops it. A right click turns it."</p>

@@ -1,13 +1,7 @@
-import test_tabs { BrowserTab, css, open_tab, wait }
-import ../playing { drawn_at, handle, solve_first_pack }
+import test_tabs { css, open_tab, wait }
+import ../playing { drawn_at, handle, solve_first_pack, walk_home }
 
 with test_tabs
-
-fn walk_home(tab: BrowserTab) -> Text {
-  tab.click("Walk home")
-  tab.click("Hurry")
-  "{tab.texts(css(".verdict h2")).join("")}: {tab.name_of(css(".verdict .rating"))}"
-}
 
 test "the walk ends by showing what became of each thing, and why" {
   tab = open_tab("/?pack=2")

@@ -52,6 +52,13 @@ view Actions() {
       <Icon name={icons.package_open}/>"Tip out"
     </button>
     <button
+      data-tip="Says whether this packing can be finished. It costs the third star."
+      disabled={game.is_solved}
+      on.click={game.check()}
+    >
+      <Icon name={icons.search_check}/>"Check"
+    </button>
+    <button
       data-tip="Packs one more thing, or takes out what has to go. It costs the third star."
       disabled={game.is_solved}
       on.click={game.take_hint()}

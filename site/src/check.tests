@@ -1,0 +1,134 @@
+// Check and Hint, as a player meets them.
+import test_tabs { BrowserTab, css, open_tab }
+import ./fixtures { piece }
+import ./playing {
+  drawn_at, handle, in_hand, news, open_with, packing, solve_first_pack, walk_home,
+}
+
+with test_tabs
+
+const can_be = "This can be finished."
+const cannot_be = "This can’t be finished as it lies."
+
+fn press(tab: BrowserTab, button: Str) -> Text {
+  tab.click(button)
+  news(tab)
+}
+
+fn tally(tab: BrowserTab) -> Text { tab.texts(css(".tally")).join("") }
+
+// Takes hints that each pack one more thing, and expects the last to win.
+fn win_by_hints(tab: BrowserTab, count: Int, of: Int) {
+  for packed in of - count + 1..=of {
+    tab.click("Hint")
+    expect tally(tab) == "{packed} of {of} packed"
+  }
+
+  expect tab.is_disabled("Check") and tab.is_disabled("Hint") and tab.count(css(".walk.ready")) == 1
+}
+
+test "a packing that isn't the dealer's is finished as it lies" {
+  tab = open_tab("/?pack=1")
+  handle(tab, :blanket, "f enter")
+  handle(tab, :bottle, "r left left enter")
+  expect press(tab, "Check") == can_be
+  expect press(tab, "Hint") == "You pack the crown." and drawn_at(tab, :bottle) == (0, 0)
+  expect tab.is_disabled("Check") and tab.is_disabled("Hint")
+  expect walk_home(tab) == "Everything is home: 2 of 3 stars"
+}
+
+test "Check costs the third star, through a reload, until the pack is started over" {
+  tab = open_tab("/?pack=1")
+  expect press(tab, "Check") == "{cannot_be} Take out the bottle." and tab.is_disabled("Undo")
+  tab.reload()
+  solve_first_pack(tab)
+  expect walk_home(tab) == "Everything is home: 2 of 3 stars"
+  tab.click("Start over")
+  solve_first_pack(tab)
+  expect walk_home(tab) == "Everything is home: 3 of 3 stars"
+}
+
+test "a packing can be doomed with nothing overloaded" {
+  tab = open_tab("/?pack=2")
+  tab.click("Tip out")
+  handle(tab, :eggs, "enter")
+  expect tab.count(css(".overloaded")) == 0
+  expect press(tab, "Check") == "{cannot_be} Take out the eggs."
+  handle(tab, :eggs, "backspace")
+  expect press(tab, "Check") == can_be
+}
+
+test "an overloaded packing can be finished, if a new support would share the load" {
+  tab = open_tab("/?pack=4")
+  tab.click("Tip out")
+  handle(tab, :toadstool, "right right right right enter")
+  handle(tab, :sausages, "f right right right enter")
+  expect tab.texts(css(".tag.overloaded")) == ["2/1"]
+  expect press(tab, "Check") == can_be
+  win_by_hints(tab, 4, 6)
+  expect drawn_at(tab, :toadstool) == (4, 2) and drawn_at(tab, :sausages) == (3, 0)
+}
+
+test "Hint takes out just what Check names" {
+  tab = open_tab("/?pack=26")
+  expect tally(tab) == "10 of 12 packed"
+  expect press(tab, "Check") == "{cannot_be} Take out the ingot and the eggs."
+  expect press(tab, "Hint").starts_with("You take out the ingot and the eggs.")
+  win_by_hints(tab, 4, 12)
+}
+
+test "an empty bag can be finished, one thing at a time" {
+  set_time_limit(120s)
+  tab = open_tab("/?pack=12")
+  tab.click("Tip out")
+  expect press(tab, "Check") == can_be
+  win_by_hints(tab, 12, 12)
+}
+
+test "it costs nothing to be told that it's too early, and a hint still makes a way" {
+  set_time_limit(120s)
+  tab = open_with(40, [piece(:crown_whole, 1, 4)])
+  saved = tab.stored(:local, "progress")
+  expect press(tab, "Check") == "It’s too early to tell."
+  expect tab.stored(:local, "progress") == saved and saved?.contains(`"had_hint":false`) == true
+  handle(tab, :crown, "left enter")
+  expect tab.stored(:local, "progress")?.contains(`"had_hint":false`) == true
+  tab.click("Undo")
+  expect press(tab, "Hint") == "You take out the crown." and press(tab, "Check") == can_be
+}
+
+test "Check puts back what's held, and leaves the bag and the steps to undo and redo" {
+  tab = open_tab("/?pack=1")
+  handle(tab, :bottle, "backspace")
+  tab.click("Tip out")
+  tab.click("Undo")
+  before = packing(tab)
+
+  // Where the bottle is aimed, it would spoil the packing.
+  handle(tab, :bottle, "right")
+  expect press(tab, "Check") == can_be and in_hand(tab) is none and packing(tab) == before
+  tab.click("Redo")
+  expect tally(tab) == "0 of 4 packed" and tab.is_disabled("Redo")
+  for _ in 0..2 { tab.click("Undo") }
+  expect tally(tab) == "3 of 4 packed" and tab.is_disabled("Undo")
+}
+
+test "Check in one tab counts in another, and leaves its hand and its steps alone" {
+  set_time_limit(120s)
+  (first, second) = (open_tab("/?pack=1"), open_tab("/?pack=1"))
+  handle(first, :blanket, "f enter")
+  handle(first, :bottle, "r")
+  second.click("Check")
+  expect in_hand(first) == "Bottle" and first.is_enabled("Undo")
+  first.press("ctrl+z")
+  solve_first_pack(first)
+  expect walk_home(first) == "Everything is home: 2 of 3 stars"
+}
+
+test "Check's tooltip and How to play say what it costs" {
+  tab = open_tab("/")
+  expect tab.attribute("Check", "data-tip")?.contains("costs the third star") == true
+  tab.click("How to play")
+  expect tab.texts(css(".help p"))
+    .any(it => it.contains("Check") and it.contains("costs the third star"))
+}
