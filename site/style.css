@@ -7,6 +7,7 @@
   --paper: #f8ecd0;
   --gold: #f5c33b;
   --alarm: #ff5343;
+  --mark: #a8ecff;
   --dusk: linear-gradient(#161a38, #3d3060 32%, #a5566a 56%, #f0a068 70%);
   --font-size: 0.95rem;
   --font-heading: "Iowan Old Style", "Palatino Linotype", Palatino, Georgia, "Times New Roman", serif;

@@ -1,6 +1,7 @@
 // Check and Hint, as a player meets them.
 import test_tabs { BrowserTab, css, open_tab }
 import ./fixtures { piece }
+import ./items { Item }
 import ./playing {
   drawn_at, handle, in_hand, news, open_with, packing, solve_first_pack, walk_home,
 }
@@ -16,6 +17,13 @@ fn press(tab: BrowserTab, button: Str) -> Text {
 }
 
 fn tally(tab: BrowserTab) -> Text { tab.texts(css(".tally")).join("") }
+
+// The things that are marked, which have to be the same in the pack and on the cards.
+fn marked(tab: BrowserTab) -> List<Item> {
+  in_pack = Item.all.filter(item => tab.count(css("#pack .mark[data-item={item.name}]")) == 1)
+  expect in_pack == Item.all.filter(item => tab.texts(css("#mark-{item.name}")) == ["take out"])
+  in_pack
+}
 
 // Takes hints that each pack one more thing, and expects the last to win.
 fn win_by_hints(tab: BrowserTab, count: Int, of: Int) {
@@ -40,6 +48,7 @@ test "a packing that isn't the dealer's is finished as it lies" {
 test "Check costs the third star, through a reload, until the pack is started over" {
   tab = open_tab("/?pack=1")
   expect press(tab, "Check") == "{cannot_be} Take out the bottle." and tab.is_disabled("Undo")
+  expect marked(tab) == [:bottle]
   tab.reload()
   solve_first_pack(tab)
   expect walk_home(tab) == "Everything is home: 2 of 3 stars"
@@ -54,7 +63,9 @@ test "a packing can be doomed with nothing overloaded" {
   handle(tab, :eggs, "enter")
   expect tab.count(css(".overloaded")) == 0
   expect press(tab, "Check") == "{cannot_be} Take out the eggs."
+  expect marked(tab) == [:eggs] and tab.count(css(".overloaded")) == 0
   handle(tab, :eggs, "backspace")
+  expect marked(tab) == []
   expect press(tab, "Check") == can_be
 }
 
@@ -73,6 +84,7 @@ test "Hint takes out just what Check names" {
   tab = open_tab("/?pack=26")
   expect tally(tab) == "10 of 12 packed"
   expect press(tab, "Check") == "{cannot_be} Take out the ingot and the eggs."
+  expect marked(tab) == [:ingot, :eggs]
   expect press(tab, "Hint").starts_with("You take out the ingot and the eggs.")
   win_by_hints(tab, 4, 12)
 }
@@ -90,6 +102,7 @@ test "it costs nothing to be told that it's too early, and a hint still makes a 
   tab = open_with(40, [piece(:crown_whole, 1, 4)])
   saved = tab.stored(:local, "progress")
   expect press(tab, "Check") == "It’s too early to tell."
+  expect marked(tab) == []
   expect tab.stored(:local, "progress") == saved and saved?.contains(`"had_hint":false`) == true
   handle(tab, :crown, "left enter")
   expect tab.stored(:local, "progress")?.contains(`"had_hint":false`) == true
@@ -123,6 +136,64 @@ test "Check in one tab counts in another, and leaves its hand and its steps alon
   first.press("ctrl+z")
   solve_first_pack(first)
   expect walk_home(first) == "Everything is home: 2 of 3 stars"
+}
+
+test "the marks stay through whatever leaves the bag as it is" {
+  tab = open_tab("/?pack=1")
+  _ = walk_home(tab)
+  tab.click("Start over")
+  tab.click("Check")
+  handle(tab, :bottle, "r right escape")
+  handle(tab, :flail, "enter")
+  handle(tab, :crown, "backspace")
+  tab.click("Undo")
+  _ = walk_home(tab)
+  tab.click("Back to the pack")
+  expect marked(tab) == [:bottle]
+}
+
+type Change = move | undo | redo | hint | start_over | other_tab | other_pack
+
+test "the marks go with any change to the bag, and Undo doesn't bring them back" {
+  set_time_limit(120s)
+  tab = open_tab("/?pack=3")
+  handle(tab, :bottle, "backspace")
+  tab.click("Tip out")
+  tab.click("Undo")
+  tab.click("Check")
+  expect marked(tab) == [:rope]
+  match each(Change.all) {
+    :move => handle(tab, :boot, "backspace")
+    :undo => tab.click("Undo")
+    :redo => tab.click("Redo")
+    :hint => tab.click("Hint")
+    :start_over => {
+      _ = walk_home(tab)
+      tab.click("Start over")
+    }
+    :other_tab => handle(open_tab("/?pack=3"), :boot, "backspace")
+    :other_pack => {
+      tab.click("Packs")
+      tab.click(css("a[href='?pack=1']"))
+    }
+  }
+
+  expect marked(tab) == []
+  tab.press("ctrl+z")
+  expect marked(tab) == []
+}
+
+test "contents can be named, marked and taken out without their holder" {
+  tab = open_with(195, [
+    piece(:crown_whole, 0, 0),
+    piece(:rope_coiled, 0, 3),
+    piece(:blanket_bunched, 2, 2),
+    piece(:books_lined_up, 0, 2),
+    piece(:pot_handle_out, 3, 0, turns: 1, inside: :ingot),
+  ])
+  expect press(tab, "Check") == "{cannot_be} Take out the ingot." and marked(tab) == [:ingot]
+  expect tab.count(css("#pack .mark rect")) == 2
+  expect press(tab, "Hint").starts_with("You take out the ingot.") and drawn_at(tab, :pot) == (3, 0)
 }
 
 test "Check's tooltip and How to play say what it costs" {

@@ -33,6 +33,9 @@ pub var has_set_off = false
 // A sentence about what has just happened.
 pub var news = ""
 
+// What Check has said to take out of the bag as it is now.
+pub var marked = List<Item>()
+
 // How the player last shaped each thing, so that it stays that way on the ground.
 var poses = Map<Item, Piece>()
 
@@ -53,6 +56,9 @@ tested claim @bag.items().all(item => @quest.deal.solution.has(item))
 tested claim if @hand is some(hand) {
   hand.piece.fits_contents() and hand.piece.items().all(item => @quest.deal.solution.has(item))
 }
+
+// Only what's packed is ever marked, and the marks have cost the third star.
+tested claim @marked.all(item => @bag.has(item) and @timeline.had_hint)
 
 // Hints follow a solution of this pack, and never of the one before.
 tested claim @plan.solution.room == @bag.room and @plan.items() == @quest.deal.items()
@@ -120,6 +126,7 @@ pub fn start_over() {
 fn reset() {
   @hand = none
   @news = ""
+  @marked = []
   @poses = Map()
   @has_set_off = false
 }
@@ -188,6 +195,7 @@ pub fn check() {
   put_back()
   verdict = hints.judge(@bag, @plan)
   @news = words.judged(verdict)
+  @marked = if verdict is :stuck(clearing) { clearing.leaving } else { [] }
   @plan = match verdict {
     :finishable(found) => found
     :stuck(clearing) => clearing.plan
@@ -210,15 +218,20 @@ pub fn take_hint() {
 
 pub fn step_back() {
   put_back()
-  if not @timeline.undo() { return }
-  @news = "Undone."
-  save()
+  before = @bag
+  if @timeline.undo() { stepped_from(before, "Undone.") }
 }
 
 pub fn step_forward() {
   put_back()
-  if not @timeline.redo() { return }
-  @news = "Redone."
+  before = @bag
+  if @timeline.redo() { stepped_from(before, "Redone.") }
+}
+
+// The step of a Start over may leave the bag as it was.
+fn stepped_from(before: Bag, sentence: Str) {
+  if @bag != before { @marked = [] }
+  @news = sentence
   save()
 }
 
@@ -235,6 +248,7 @@ fn change(take after: Bag, take sentence: Text) {
   put_back()
   if Set.of(after.pieces) != Set.of(@bag.pieces) {
     @timeline.move_to(after)
+    @marked = []
     save()
   }
 

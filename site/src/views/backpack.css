@@ -17,6 +17,10 @@
 .misfit { --tile-edge: var(--alarm); --tile-edge-width: 6; --tile-dashes: 14 10; opacity: 0.75 }
 .piece.overloaded { --tile-edge: var(--alarm); --tile-edge-width: 6 }
 
+.mark { pointer-events: none }
+.mark circle { fill: var(--mark); stroke: var(--ink); stroke-width: 3 }
+.mark path { fill: none; stroke: var(--ink); stroke-width: 6; stroke-linecap: round; stroke-linejoin: round }
+
 text { font: 700 16px var(--font-figures); text-anchor: middle; fill: var(--ink) }
 .tag, .arrow { pointer-events: none }
 .tag rect { fill: var(--paper); stroke: var(--ink); stroke-width: 2 }

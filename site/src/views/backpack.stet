@@ -8,7 +8,8 @@ import ./tiles { Tile }
 import ../items { Item }
 
 // `held` is highlighted, and `misfit` is drawn over the rest, as a piece that there's no room for.
-pub view Backpack(bag: Bag, held: Item? = none, misfit: Piece? = none) {
+// `marked` has the things that are to be taken out.
+pub view Backpack(bag: Bag, held: Item? = none, misfit: Piece? = none, marked: [Item] = []) {
   live borne = Loads(bag)
   live held_piece = if held is some(item) { bag.piece_of(item) } else { none }
   live held_presses = @borne.presses.filter(press => @held_piece is some(it) and press.touches(it))
@@ -30,6 +31,7 @@ pub view Backpack(bag: Bag, held: Item? = none, misfit: Piece? = none) {
         <Tile piece={piece}/>
       </g>
     }
+    for item in marked { <Mark item={item} bag={bag}/> }
     for press in @borne.presses key (press.cell.x, press.cell.y) {
       <Arrow press={press} is_held={@held_presses.has(press)}/>
     }
@@ -91,6 +93,22 @@ view Pocket(x: Int, y: Int) {
   <g transform="translate({x} {y})">
     <rect class="cloth" width="70" height="190" rx="26"/>
     <path class="leather" d="M-2 18q0 -24 24 -24h26q24 0 24 24v34q-37 26 -74 0z"/>
+  </g>
+}
+
+// Stripes over the cells where the item is seen, and a badge in the first of them.
+view Mark(item: Item, bag: Bag) {
+  cells = bag.room.cells().filter(cell => bag.item_at(cell) == item)
+  first = cells.min_by(it => (it.y, it.x)) else return
+
+  <g class="mark" data-item={item.name} aria-hidden="true">
+    for cell in cells key (cell.x, cell.y) {
+      <rect x={cell.x * unit + 3} y={cell.y * unit + 3} width="94" height="94" rx="14" fill="url(#stripes)"/>
+    }
+    <g transform="translate({first.x * unit + 32} {first.y * unit + 28})">
+      <circle r="23"/>
+      <path d="M0 13V-12M-11 -2L0 -13L11 -2"/>
+    </g>
   </g>
 }
 

@@ -33,6 +33,7 @@ li { margin: 0 }
 }
 
 .belonging.packed { border-color: #dcc9a0; background: #eeddb9; box-shadow: none }
+.belonging.marked { background-image: repeating-linear-gradient(135deg, var(--mark) 0 5px, transparent 5px 16px) }
 .belonging.overloaded { border-color: #c8281e }
 .belonging[aria-pressed="true"] { border-color: var(--ink); background: #ffe18a; box-shadow: 0 3px 0 var(--ink) }
 
@@ -40,7 +41,7 @@ strong { margin-top: 0.25rem; font-family: var(--font-heading); font-size: 1rem 
 .figures { font-size: 0.76rem; white-space: nowrap }
 .figures b { font-size: 0.88rem }
 
-.place, .hollow {
+.place, .hollow, .take-out {
   position: absolute;
   top: -0.6rem;
   left: 0.25rem;
@@ -52,6 +53,7 @@ strong { margin-top: 0.25rem; font-family: var(--font-heading); font-size: 1rem 
 }
 
 .hollow { right: 0.25rem; left: auto; background: #3d3060; color: white }
+.take-out { top: 1.1rem; display: flex; align-items: center; border: 1px solid var(--ink); background: var(--mark) }
 .packed .place { background: #4c7343; color: white }
 .overloaded .place { background: #c8281e; color: white }
 

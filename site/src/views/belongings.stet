@@ -1,4 +1,5 @@
 // A card for each belonging, with its weight and its limit printed on it.
+import icons { Icon }
 import ../game
 import ../items { Item }
 import ../keys
@@ -15,14 +16,16 @@ pub view Belongings() {
 // drag.
 view Card(item: Item) {
   live piece = game.piece_of(item)
+  live is_marked = game.marked.has(item)
 
   <button
     id="card-{item.name}"
     class="belonging plain"
     class.packed={game.bag.has(item)}
     class.overloaded={game.overloaded.has(item)}
+    class.marked={@is_marked}
     aria-label={item.label}
-    aria-describedby="figures-{item.name} place-{item.name}"
+    aria-describedby="figures-{item.name} place-{item.name} mark-{item.name}"
     aria-pressed={game.held == item}
     on.click={if event.click_count == 0 { keys.pick_up(item) }}
     on.pointerdown={pointer.press_card(item, event)}
@@ -35,6 +38,9 @@ view Card(item: Item) {
     </span>
     <span id="place-{item.name}" class="place">{whereabouts(item)}</span>
     if @piece.form.is_hollow() and @piece.inside is none { <span class="hollow">"hollow"</span> }
+    if @is_marked {
+      <span id="mark-{item.name}" class="take-out"><Icon name={icons.arrow_up}/>"take out"</span>
+    }
   </button>
 }
 

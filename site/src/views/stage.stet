@@ -22,7 +22,7 @@ pub view Stage() {
       on.keydown.enter.prevent={keys.let_go()}
       on.keydown.space.prevent={keys.let_go()}
     >
-      <Backpack bag={game.preview else game.bag} held={game.held} misfit={@misfit}/>
+      <Backpack bag={game.preview else game.bag} held={game.held} misfit={@misfit} marked={game.marked}/>
     </div>
     <p class="news" role="status">{game.news}</p>
     <HandBar/>
