@@ -1,11 +1,12 @@
-/* Its height is fixed, so that picking something up never moves the pack from under the pointer. */
+/* It has whatever height the news leaves, and never any more for what's in it. */
 .hand-bar {
+  container-type: size;
+  flex: 1;
   display: flex;
   gap: 0.6rem;
   align-items: center;
   justify-content: center;
   width: min(100%, 35rem);
-  height: 6.2rem;
   margin-inline: auto;
   padding: 0.5rem;
   border: 1px solid #fff2;
@@ -42,8 +43,17 @@ kbd { border-color: #fff6; color: var(--paper) }
   .keys { display: none }
 }
 
+/* Under long news, the advice gives way. */
+@container (max-height: 4.8rem) {
+  .keys { display: none }
+}
+
+@container (max-height: 2.4rem) {
+  p { display: none }
+}
+
 @media (max-width: 26rem) {
-  .hand-bar { gap: 0.3rem; height: 5.6rem; padding: 0.2rem 0.3rem }
+  .hand-bar { gap: 0.3rem; padding: 0.2rem 0.3rem }
   p { line-height: 1.4 }
   .form { font-size: 0.68rem }
   .moves button { gap: 0.2rem; padding-inline: 0.35rem; font-size: 0.8rem }

@@ -29,6 +29,12 @@ h2 { margin: 0.1rem 0 0.25rem; color: inherit; font-size: 1.8rem }
   to { box-shadow: 0 0 0 0.7rem #3c6a3300 }
 }
 
+/* Without their icons, the buttons still fit in one row. */
+@media (max-width: 76rem) {
+  .actions button:not(.icon) { padding-inline: 0.55rem }
+  .actions button:not(.icon) :global(svg) { display: none }
+}
+
 @media (max-width: 56rem) {
   .panel { display: contents }
   .brief { grid-area: brief; color: var(--paper) }
@@ -37,6 +43,9 @@ h2 { margin: 0.1rem 0 0.25rem; color: inherit; font-size: 1.8rem }
   .advice { margin: 0; font-size: 0.82rem; line-height: 1.3 }
   .packing { grid-area: packing; padding: 0.4rem 0.5rem 0.5rem; border-radius: 1rem; background: var(--paper) }
   .actions { gap: 0.25rem; margin-top: 0.3rem }
-  .actions button:not(.icon) { padding-inline: 0.55rem }
-  .actions button:not(.icon) :global(svg) { display: none }
+}
+
+@media (max-width: 26rem) {
+  .actions { gap: 0.8vw }
+  .actions button:not(.icon) { padding-inline: 1.3vw; font-size: min(1em, 3.9vw) }
 }

@@ -1,4 +1,4 @@
-.stage { grid-area: stage; display: grid; grid-template: minmax(16rem, 1fr) auto auto / minmax(0, 1fr) }
+.stage { grid-area: stage; display: grid; grid-template: minmax(16rem, 1fr) auto / minmax(0, 1fr) }
 
 #pack {
   contain: size;
@@ -11,11 +11,16 @@
 #pack :global(.piece) { cursor: grab }
 #pack.holding, #pack.holding :global(.piece) { cursor: grabbing }
 
+/* Long news takes its room from the hand bar, which is idle then. So this keeps its height, and
+   picking something up never moves the pack from under the pointer. */
+.foot { display: flex; flex-direction: column; min-height: 8.7rem }
+
 .news {
   display: grid;
   place-items: center;
-  height: 2.5rem;
+  min-height: 2.5rem;
   margin: 0;
+  padding-block: 0.09rem;
   color: var(--paper);
   font: italic 1.05rem / 1.1 var(--font-heading);
   text-align: center;
@@ -31,3 +36,7 @@
 }
 
 .dragged.faded { opacity: 0.4 }
+
+@media (max-width: 26rem) {
+  .foot { min-height: 8.1rem }
+}

@@ -22,10 +22,17 @@ pub view Stage() {
       on.keydown.enter.prevent={keys.let_go()}
       on.keydown.space.prevent={keys.let_go()}
     >
-      <Backpack bag={game.preview else game.bag} held={game.held} misfit={@misfit} marked={game.marked}/>
+      <Backpack
+        bag={game.preview else game.bag}
+        held={game.held}
+        misfit={@misfit}
+        marked={game.marked}
+      />
     </div>
-    <p class="news" role="status">{game.news}</p>
-    <HandBar/>
+    <div class="foot">
+      <p class="news" role="status"><span>{game.news}</span></p>
+      <HandBar/>
+    </div>
   </div>
 }
 
