@@ -190,7 +190,8 @@ pub fn take_out() {
 
 pub fn tip_out() { change(Bag(@bag.room), "You tip everything out.") }
 
-// This keeps the plan that it finds, so that the page still knows once the player has done as it says.
+// This keeps the plan that it finds, so that the page still knows once the player has done as it
+// says.
 pub fn check() {
   put_back()
   verdict = hints.judge(@bag, @plan)

@@ -19,7 +19,13 @@ pub view Patterns() {
       <path d="M0 14h50" stroke="#4a122066" stroke-width="20"/>
       <path d="M39 0v50M0 39h50" stroke="#f7d58a" stroke-width="2"/>
     </pattern>
-    <pattern id="stripes" width="25" height="25" patternUnits="userSpaceOnUse" patternTransform="rotate(45)">
+    <pattern
+      id="stripes"
+      width="25"
+      height="25"
+      patternUnits="userSpaceOnUse"
+      patternTransform="rotate(45)"
+    >
       <rect width="7" height="25" fill="var(--mark)" opacity="0.75"/>
     </pattern>
   </svg>

@@ -103,7 +103,14 @@ view Mark(item: Item, bag: Bag) {
 
   <g class="mark" data-item={item.name} aria-hidden="true">
     for cell in cells key (cell.x, cell.y) {
-      <rect x={cell.x * unit + 3} y={cell.y * unit + 3} width="94" height="94" rx="14" fill="url(#stripes)"/>
+      <rect
+        x={cell.x * unit + 3}
+        y={cell.y * unit + 3}
+        width="94"
+        height="94"
+        rx="14"
+        fill="url(#stripes)"
+      />
     }
     <g transform="translate({first.x * unit + 32} {first.y * unit + 28})">
       <circle r="23"/>
