@@ -65,8 +65,29 @@ test "with more on the ground, a real try can still answer either way" {
   expect not finds(bag, Quest(33).deal.left_out_of(bag))
 }
 
+test "part of a solution is never called impossible, however much is on the ground" {
+  set_time_limit(120s)
+  var beyond_five = 0
+  for number in 1..=quests.last_number {
+    dealt = Quest(number).deal
+    var bag = dealt.solution, things = dealt.items(), rng = random.new(number)
+    rng.shuffle(edit things)
+    for item in things {
+      // This takes things from under others too, so long as nothing falls.
+      if not dealt.finishes(bag.without(item)) { continue }
+      bag = bag.without(item)
+      ground = dealt.left_out_of(bag)
+      finding = finish(bag.room, bag.pieces, ground)
+      expect finding is :found(_) or (finding == :gave_up and ground.size > 5)
+      if ground.size > 5 { beyond_five += 1 }
+    }
+  }
+
+  expect beyond_five > 200
+}
+
 test "contents can leave alone, and count as a thing when they go with their holder" {
-  // The ingot in the boot is too much for the bottle. There's room for it beside them.
+  // The ingot in the boot is too much for the bottle.
   bag = bag_of(3, 4, [piece(:bottle_lying, 0, 3), piece(:boot_open, 0, 0, inside: :ingot)])
   expect choices_among(bag.pieces).map(it => it.size).sorted() == [0, 1, 1, 2, 2, 3]
   expect choices_among(bag.pieces).has([:ingot]) and not choices_among(bag.pieces).has([:boot])

@@ -1,6 +1,6 @@
 import ./bags { Room }
 
-type Move = pack | hint | start_over | undo | redo
+type Move = pack | hint | check | start_over | undo | redo
 
 // The bag's width stands for its packing, so that each move makes a new one.
 fn packing(number: Int) -> Bag { Bag(Room { width: number, height: 1 }) }
@@ -25,6 +25,11 @@ fn check_against_model(moves: [Move]) {
         next = Visit { packing: index + 1, is_helped: true }
         counts_hint = true
       }
+      :check => {
+        timeline.count_hint()
+        visits[at].is_helped = true
+        counts_hint = true
+      }
       :start_over => {
         timeline.start_over(packing(0))
         next = Visit { packing: 0, is_helped: false, cleared_hint: counts_hint }
@@ -46,7 +51,7 @@ fn check_against_model(moves: [Move]) {
     expect timeline.bag == packing(visits[at].packing) and timeline.had_hint == counts_hint
     expect (timeline.can_undo(), timeline.can_redo()) == (at > 0, at < visits.size - 1)
 
-    // A packing that a hint helped to make is never in line for three stars.
+    // A packing that Check or Hint helped to make is never in line for three stars.
     expect timeline.had_hint or not visits[at].is_helped
   }
 }
