@@ -9,7 +9,7 @@ There are 500 packs, of which the first three are lessons. A pack's address, suc
     stet prove
     stet release        # writes the site to site/dist
 
-It's HTML and SVG, written in Stet. Stet's pages are experimental, and this one has been tried only in Chromium.
+It's HTML and SVG, written in Stet, and needs a browser with WebAssembly. Stet's pages are experimental, and this one has been tried only in Chromium.
 
 ## How to play
 
@@ -52,10 +52,10 @@ Check and Hint:
 - If the packing can't be finished, Check names just what Hint would take out, in the cards' order. Those things are marked in the pack and on their cards until the bag next changes, or the pack is started over. Like the news, the marks belong to one tab, and don't survive a reload.
 - Check isn't a move, and changes neither the bag nor the steps to undo and redo, in this tab or another. It counts as a hint, unless it was too early to tell. A packing that Check or Hint helped to make never earns three stars, until the pack is started over.
 - If the page knows that the packing can be finished, Hint adds exactly one thing from the ground, perhaps by stuffing it. Nothing else moves, and the packing can still be finished.
-- Otherwise Hint only takes things out, so that what's left, once it has fallen, can be finished. It takes out the fewest that will do. Contents count as things: they can leave alone, and they go with their holder. If even the fewest would leave more than five on the ground, it takes out as few as it can find. The news names them all, and then any overload.
+- Otherwise Hint only takes things out, so that what's left, once it has fallen, can be finished. It takes out the fewest that will do. Contents count as things: they can leave alone, and they go with their holder. If even the fewest would leave more than five on the ground, it takes out as few as it can find. That's the whole bag only if it finds no way to keep anything. The news names them all, and then any overload.
 - Each hint is one step of Undo. Hints alone win from any bag, and in a run of hints only the first takes anything out.
 - Both buttons put back whatever is held, and judge the bag itself. Both are disabled once the pack is solved. Each answers within two seconds, and never about a bag that has since changed.
-- On a phone 320 pixels wide, all the buttons fit, and news of any length can be read whole, clear of the hand bar.
+- On a phone 320 pixels wide, all the buttons fit, and news of any length can be read whole, clear of the hand bar, which gives up the room so that the pack doesn't move.
 
 ## What's proved
 
@@ -69,8 +69,8 @@ These hold for every call that returns. That nothing panics or runs forever is o
 - **Arrows.** An arrow's amount is all that its piece passes to what's under it. That each support gets one arrow, and just one, is only tested, against a slow model on random bags.
 - **Crushing.** A packed thing comes home crushed if its load exceeds its limit, and only then. Rounding a load up to tenths never moves it across a limit.
 - **Stars.** A walk earns a star just if the crown is packed and isn't crushed, a second just if that's so of every belonging, and a third just if there was also no hint. Recording a walk never lowers a pack's best. That the page remembers a hint is only tested.
-- **Hints.** Whatever is in the bag, there's a hint until the whole solution is in place, and it brings in only a piece of the solution that wasn't in place. It takes out only what's on that piece's cells, with any contents, and a wrong thing in its hollow. That hints end in a win is only tested: for all 500 packs, from the opening bag, from random moves, and from each wrong thing in each of the solution's hollows.
-- **Undo.** A move or Start over leaves nothing to redo, and one Undo brings back the packing that it replaced. Start over clears the hint. Undoing it brings the hint back, and a second Undo goes on to the step before. Undo, Redo and moves never clear a hint. That no run of them, however long, leads to three stars for a packing that a hint helped to make is only tested, against a plain model, for every run of seven steps and for random longer ones.
+- **Check and Hint.** Check says that a packing can be finished only if it has a solution with all of the pack's things, nothing crushed, and every packed thing just as it lies. It has one too for the bag that any hint leaves, and for what's left once the things that Check names are out. The search isn't proved, so its solution is checked on every call, and so is that a hint's piece stays where it's put. A hint either adds one thing and moves nothing, or takes out just what it names, while the rest at most fall. There's a hint while anything is on the ground. An empty bag and a hint's bag are always known to be finishable, so only the first of a run of hints takes anything out. That the page hands each hint's solution to the next, through a reload too, is only tested.
+- **Undo.** A move or Start over leaves nothing to redo, and one Undo brings back the packing that it replaced. Start over clears the hint. Undoing it brings the hint back, and a second Undo goes on to the step before. Undo, Redo and moves never clear a hint. That no run of them, however long, leads to three stars for a packing that Check or Hint helped to make is only tested, against a plain model, for every run of seven steps and for random longer ones.
 - **Saving.** A packing of a pack's things is rebuilt exactly from its saved pieces, and saved pieces never bring in anything else. Writing those pieces to the browser and reading them back is only tested.
 
 **A solution is checked on every deal.** The dealer searches at random, and it's proved that a deal can only be made from a bag that has the crown and crushes nothing, and that this bag earns three stars. That the search ends is only tested, for all 500 packs, and so is that each solution can be built by a player's drops.
@@ -79,9 +79,13 @@ These hold for every call that returns. That nothing panics or runs forever is o
 
 **A number deals the same pack to everyone.** site/src/golden/packs.txt pins the title, the solution and the opening bag of all 500. The tests compare it with native code, and compare six of those packs with what the page draws. `stet test --js site/src/quests.tests --only keeps` compares all 500 as JavaScript.
 
+**"This can’t be finished" is true, and Hint takes out the fewest.** With five things or fewer on the ground, both are compared with a slow model that tries everything, on several hundred bags from the first 60 packs, where the page must also always know. With any number on the ground, parts of all 500 solutions are never called impossible. That hints end in a win is tested for all 500 packs, from the opening bag, from random moves, and from each wrong thing in each of the solution's hollows. So is that Check names what Hint takes out.
+
+**Two seconds** was measured by hand. In Chromium on a desktop machine, the hardest opening bags took about 0.1 seconds, and the hardest bags that were found took under 0.5. The page does nothing else meanwhile, so the bag can't change under an answer. No phone has been timed.
+
 **The crown won't fit at first.** That's tested in all 500 opening bags, for every form, turn and place.
 
-Everything that's drawn or handled is only tested too: the figures and positions on the screen, dragging, touch, the keys, what a drop with no room leaves alone, the news, the buttons that undo and start over, two tabs and the walk home. After each event, the page's tests check that the bag and the hand have only what was dealt. The illustrations were checked by eye, and nobody has listened to the sounds.
+Everything that's drawn or handled is only tested too: the figures and positions on the screen, dragging, touch, the keys, what a drop with no room leaves alone, the news, Check's marks, the buttons that undo and start over, two tabs and the walk home. After each event, the page's tests check that the bag and the hand have only what was dealt. The illustrations were checked by eye, and nobody has listened to the sounds.
 
 ## The code
 
@@ -91,6 +95,8 @@ Everything that's drawn or handled is only tested too: the figures and positions
 | flow, loads, outcomes | Weight, and what it crushes |
 | resting, proofs/ | What the claims mean by resting on something, and the lemmas about weight |
 | deals, dealer, lessons, quests | The packs. Changing an item or the dealer redeals them, which golden/ notices |
+| piles, search | The search for a way to finish, and for what to take out. It runs as Wasm |
+| hints | What Check says and Hint does, with the checks on what the search finds |
 | timelines | The bag and its hint, through moves, Start over, Undo and Redo |
 | progress, words | What's saved, and what's said |
 | game, pointer, keys, sounds | The state, and the input that changes it |

@@ -9,7 +9,7 @@ import ./piles { Block, Cells, Pile }
 pub const sure_ground = 5
 
 // With more on the ground, it may do this much work. Work is counted and not timed, so that a bag
-// always gets the same answer. A million takes about three milliseconds on a laptop.
+// always gets the same answer. A million takes about four milliseconds on a desktop.
 const work_to_finish = 50_000_000
 const work_to_clear = 80_000_000
 const first_turn = 100_000
