@@ -5,7 +5,7 @@ The quest is over, and the crown won't fit in the pack. Roll, fold, turn and stu
 There are 500 packs, of which the first three are lessons. A pack's address, such as `/?pack=12`, deals the same one to everyone.
 
     stet run --watch    # serves it at http://127.0.0.1:8080
-    stet test           # many of the page's tests need Chromium
+    stet test           # the page's tests need Chromium
     stet prove
     stet release        # writes the site to site/dist
 

@@ -130,8 +130,6 @@ fn play_at_random(tab: BrowserTab, items: [Item], edit rng: Rng) {
 test "two tabs always show the same packing" with test_tabs {
   set_time_limit(120s)
   (first, second) = (open_tab("/?pack=3"), open_tab("/?pack=3"))
-
-  // Without sound, this needs no Chromium.
   first.click("Mute")
   items = Quest(3).deal.items()
   var rng = random.new(1)

@@ -6,7 +6,7 @@ import ./pieces { Piece, poses_of }
 import ./piles { Block, Cells, Pile }
 
 // A search never gives up while there are this many things on the ground, or fewer.
-pub const sure_ground = 5
+const sure_ground = 5
 
 // With more on the ground, it may do this much work. Work is counted and not timed, so that a bag
 // always gets the same answer. A million takes about four milliseconds on a desktop.
