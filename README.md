@@ -19,6 +19,8 @@ A tag such as 2/3 is a load of 2 on a thing whose limit is 3. Walk home when you
 
 If you're stuck, Check says whether your packing can still be finished, and Hint takes the next step from it. Either costs the third star.
 
+Share copies a link to your bag as it lies, to carry on elsewhere or to show a friend.
+
 ## The rules
 
 From the brief:
@@ -49,13 +51,24 @@ Check and Hint:
 - A packing can be finished if the things on the ground can all be added, in any forms and turns, so that everything comes home intact, without moving or reshaping anything that's packed. Things may go under overhangs, and into empty hollows. So an overloaded packing may still be finished, if a new support would share the load.
 - Check says that the packing can be finished, that it can't, or that it's too early to tell. It never says that one can be finished when it can't, or that it can't when it can.
 - **The page always knows when five things or fewer are on the ground, when the bag is empty, and straight after a hint,** even after a reload or in another tab. Otherwise it searches for a fixed amount of work, the same on every device, and only then may say that it's too early.
-- If the packing can't be finished, Check names just what Hint would take out, in the cards' order. Those things are marked in the pack and on their cards until the bag next changes, or the pack is started over. Like the news, the marks belong to one tab, and don't survive a reload.
+- If the packing can't be finished, Check names just what Hint would take out, in the cards' order. Those things are marked in the pack and on their cards until the bag next changes, or the pack is started over. The one exception is when the player takes out a marked thing: then the others that are still packed stay marked. Like the news, the marks belong to one tab, and don't survive a reload.
 - Check isn't a move, and changes neither the bag nor the steps to undo and redo, in this tab or another. It counts as a hint, unless it was too early to tell. A packing that Check or Hint helped to make never earns three stars, until the pack is started over.
 - If the page knows that the packing can be finished, Hint adds exactly one thing from the ground, perhaps by stuffing it. Nothing else moves, and the packing can still be finished.
 - Otherwise Hint only takes things out, so that what's left, once it has fallen, can be finished. It takes out the fewest that will do. Contents count as things: they can leave alone, and they go with their holder. If even the fewest would leave more than five on the ground, it takes out as few as it can find. That's the whole bag only if it finds no way to keep anything. The news names them all, and then any overload.
 - Each hint is one step of Undo. Hints alone win from any bag, and in a run of hints only the first takes anything out.
 - Both buttons put back whatever is held, and judge the bag itself. Both are disabled once the pack is solved. Each answers within two seconds, and never about a bag that has since changed.
 - On a phone 320 pixels wide, all the buttons fit, and news of any length can be read whole, clear of the hand bar, which gives up the room so that the pack doesn't move.
+
+Links:
+
+- Share puts back whatever is held, and copies a link to the bag as it lies. If the browser won't copy it, the page shows the link. Sharing changes neither the bag, the marks nor the steps to undo and redo.
+- A link is the pack's address with at most 250 characters added, and needs no server.
+- **A link gives back exactly the packing that was shared,** in any browser: every form, turn, place and contents. The rest is on the ground. The news says so, and then names any overload.
+- Opening a link is saved like any move, and earns no stars until the walk. One Undo brings back the packing that this browser had, and if that was the same there's no step. The address becomes the pack's plain one.
+- **A link carries its hint.** If a hint counted when it was shared, one counts where it's opened, even after Undo, until the pack is started over. A link never clears this browser's own hint. A run of hints goes on through a link, as through a reload.
+- A link is damaged if it's cut short or mistyped, names no pack, or isn't a packing of that pack's things. That includes one with a thing in the air, or in a turn that no player could give it. The pack then opens as this browser left it, at its plain address, and the news says that the link is damaged.
+- **No link, however it's been edited, loses the player's own packing beyond one Undo, or stops the page working.** As after any move, the step to undo belongs to that tab, and doesn't survive a reload.
+- On a phone 320 pixels wide, the title and the buttons beside it fit in one row.
 
 ## What's proved
 
