@@ -5,6 +5,7 @@ import ./items { Item }
 import ./playing {
   drawn_at, handle, in_hand, news, open_with, packing, solve_first_pack, walk_home,
 }
+import ./quests { Quest }
 
 with test_tabs
 
@@ -154,7 +155,7 @@ test "the marks stay through whatever leaves the bag as it is" {
 
 type Change = move | undo | redo | hint | start_over | other_tab | other_pack
 
-test "the marks go with any change to the bag, and Undo doesn't bring them back" {
+test "the marks go with any other change to the bag, and Undo doesn't bring them back" {
   set_time_limit(120s)
   tab = open_tab("/?pack=3")
   handle(tab, :bottle, "backspace")
@@ -181,6 +182,52 @@ test "the marks go with any change to the bag, and Undo doesn't bring them back"
   expect marked(tab) == []
   tab.press("ctrl+z")
   expect marked(tab) == []
+}
+
+test "taking out a marked thing leaves the others marked, until something else changes" {
+  set_time_limit(120s)
+  tab = open_tab("/?pack=26")
+  tab.click("Check")
+  expect marked(tab) == [:ingot, :eggs]
+  handle(tab, :ingot, "backspace")
+  expect marked(tab) == [:eggs]
+  match each("boot", "eggs", "Undo", "Tip out") {
+    "boot" => handle(tab, :boot, "backspace")
+    "eggs" => handle(tab, :eggs, "backspace")
+    button => tab.click(button)
+  }
+
+  expect marked(tab) == []
+}
+
+test "dragging a marked thing away leaves the others marked, but moving one clears them" {
+  tab = open_tab("/?pack=2")
+  tab.click("Check")
+  expect marked(tab) == [:gold, :bread, :eggs]
+  tab.drag(css("#pack .piece[data-item=bread]"), css(".brief h2"))
+  expect marked(tab) == [:gold, :eggs]
+  handle(tab, :gold, "f up up enter")
+  expect news(tab).starts_with("You pack the gold.") and marked(tab) == []
+}
+
+fn open_with_full_pot(number: Int, inside: Item) -> BrowserTab {
+  bag = Quest(number).start.stuffing(inside, :pot) else panic("the pot is packed, and empty")
+  open_with(number, bag.pieces)
+}
+
+test "marked contents leave with their holder, and the rest stay marked only if it was marked" {
+  set_time_limit(120s)
+  tab = open_with_full_pot(149, :lantern)
+  tab.click("Check")
+  expect marked(tab) == [:pot, :flail, :sausages, :lantern, :eggs]
+  handle(tab, :pot, "backspace")
+  expect marked(tab) == [:flail, :sausages, :eggs]
+
+  other = open_with_full_pot(6, :ingot)
+  other.click("Check")
+  expect marked(other) == [:ingot, :eggs]
+  handle(other, :pot, "backspace")
+  expect marked(other) == []
 }
 
 test "contents can be named, marked and taken out without their holder" {

@@ -33,7 +33,7 @@ pub var has_set_off = false
 // A sentence about what has just happened.
 pub var news = ""
 
-// What Check has said to take out of the bag as it is now.
+// What Check has said to take out, and is still to go.
 pub var marked = List<Item>()
 
 // How the player last shaped each thing, so that it stays that way on the ground.
@@ -185,7 +185,9 @@ pub fn let_go() {
 pub fn take_out() {
   item = @held else return
   after = @bag.without(item)
-  change(after, if @bag.has(item) { words.taken_out([item], @bag, after) } else { "" })
+  still_marked = @marked.filter(it => @marked.has(item) and after.has(it))
+  sentence = if @bag.has(item) { words.taken_out([item], @bag, after) } else { "" }
+  change(after, sentence, marks: still_marked)
 }
 
 pub fn tip_out() { change(Bag(@bag.room), "You tip everything out.") }
@@ -245,11 +247,12 @@ pub fn set_off() {
 
 pub fn come_back() { @has_set_off = false }
 
-fn change(take after: Bag, take sentence: Text) {
+// `marks` replaces Check's, unless the bag stays as it is.
+fn change(take after: Bag, take sentence: Text, take marks: List<Item> = []) {
   put_back()
   if Set.of(after.pieces) != Set.of(@bag.pieces) {
     @timeline.move_to(after)
-    @marked = []
+    @marked = marks
     save()
   }
 
