@@ -144,6 +144,9 @@ pub fn Bag.has(self, item: Item) -> Bool {
   @pieces.any(piece => piece.has(item))
 }
 
+// The order that the pieces went in doesn't matter.
+pub fn Bag.is_same_packing(self, other: Bag) -> Bool { Set.of(@pieces) == Set.of(other.pieces) }
+
 pub fn Bag.piece_of(self, item: Item) -> Piece? {
   claim every piece: Piece {
     (result == piece) == (@pieces.has(piece) and piece.item() == item)

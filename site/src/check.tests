@@ -3,7 +3,7 @@ import test_tabs { BrowserTab, css, open_tab }
 import ./fixtures { piece }
 import ./items { Item }
 import ./playing {
-  drawn_at, handle, in_hand, news, open_with, packing, solve_first_pack, walk_home,
+  drawn_at, handle, in_hand, news, open_with, packing, solve_first_pack, tally, walk_home,
 }
 import ./quests { Quest }
 
@@ -16,8 +16,6 @@ fn press(tab: BrowserTab, button: Str) -> Text {
   tab.click(button)
   news(tab)
 }
-
-fn tally(tab: BrowserTab) -> Text { tab.texts(css(".tally")).join("") }
 
 // The things that are marked, which have to be the same in the pack and on the cards.
 fn marked(tab: BrowserTab) -> List<Item> {

@@ -5,6 +5,7 @@ import ./bags { Bag }
 import ./hands { Hand, Point }
 import ./hints
 import ./items { Form, Item }
+import ./links
 import ./loads { Loads }
 import ./outcomes
 import ./pieces { Piece }
@@ -63,13 +64,21 @@ tested claim @marked.all(item => @bag.has(item) and @timeline.had_hint)
 // Hints follow a solution of this pack, and never of the one before.
 tested claim @plan.solution.room == @bag.room and @plan.items() == @quest.deal.items()
 
-// The address always names the pack, so that it can be shared.
+// The address always names the pack, so that it can be shared. A link's code only comes with a new
+// page, and is dropped once it's read, so that a reload keeps later moves.
 task follow_address {
   restart on @number_in_address
 
-  match @number_in_address {
-    some(number) => open(number)
-    none => router.replace("?pack={@quest.number}")
+  code = router.query("bag")
+  if @number_in_address is some(number) {
+    open(number)
+    take_up(code else return)
+    router.replace("?pack={number}")
+  } else if code is none {
+    router.replace("?pack={@quest.number}")
+  } else {
+    // A link that names no pack is damaged, as one with no code is.
+    router.replace("?pack={@quest.number}&bag=")
   }
 }
 
@@ -88,6 +97,19 @@ fn open(number: Number) {
   reset()
   resume()
   @saved.change(it => it.latest = number)
+}
+
+// There's no sound, since a browser allows none until the player has pressed something.
+fn take_up(code: Str) {
+  shared = links.read(code, @quest) else {
+    @news = "That link is damaged."
+    return
+  }
+
+  @timeline.take_up(shared.bag, shared.had_hint)
+  if shared.plan.finishes(@bag) and not @plan.finishes(@bag) { @plan = shared.plan }
+  @news = words.taken_up(@bag)
+  save()
 }
 
 // Takes up the pack as it was last saved, by this tab or another. The hand and the steps to undo
@@ -250,7 +272,7 @@ pub fn come_back() { @has_set_off = false }
 // `marks` replaces Check's, unless the bag stays as it is.
 fn change(take after: Bag, take sentence: Text, take marks: List<Item> = []) {
   put_back()
-  if Set.of(after.pieces) != Set.of(@bag.pieces) {
+  if not after.is_same_packing(@bag) {
     @timeline.move_to(after)
     @marked = marks
     save()

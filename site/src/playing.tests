@@ -34,6 +34,8 @@ pub fn drawn_at(tab: BrowserTab, item: Item) -> (Int, Int)? {
 
 pub fn news(tab: BrowserTab) -> Text { tab.texts(css(".news")).join("") }
 
+pub fn tally(tab: BrowserTab) -> Text { tab.texts(css(".tally")).join("") }
+
 // The name on the card of whatever is held.
 pub fn in_hand(tab: BrowserTab) -> Text? {
   tab.texts(css(".belonging[aria-pressed=true] strong")).first()

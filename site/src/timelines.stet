@@ -27,6 +27,12 @@ pub fn Timeline.move_to(edit self, take bag: Bag) {
 
 pub fn Timeline.count_hint(edit self) { @had_hint = true }
 
+// Moves to a packing that was made elsewhere, whose hint comes with it.
+pub fn Timeline.take_up(edit self, take bag: Bag, had_hint: Bool) {
+  if not bag.is_same_packing(@bag) { @move_to(bag) }
+  if had_hint { @count_hint() }
+}
+
 pub fn Timeline.start_over(edit self, take start: Bag) {
   claim @bag == start and not @had_hint and not @can_redo()
 

@@ -1,9 +1,9 @@
-import ./bags { Room }
+import ./fixtures { bag_of, piece }
 
-type Move = pack | hint | check | start_over | undo | redo
+type Move = pack | hint | check | start_over | undo | redo | link | hinted_link
 
-// The bag's width stands for its packing, so that each move makes a new one.
-fn packing(number: Int) -> Bag { Bag(Room { width: number, height: 1 }) }
+// The eggs' column stands for the packing, so that each move makes a new one.
+fn packing(number: Int) -> Bag { bag_of(number + 2, 1, [piece(:eggs_lying, number, 0)]) }
 
 // `is_helped` follows how the packing was made, and knows nothing of the rule for counting hints.
 data Visit { packing: Int, is_helped: Bool, cleared_hint: Bool = false }
@@ -29,6 +29,12 @@ fn check_against_model(moves: [Move]) {
         timeline.count_hint()
         visits[at].is_helped = true
         counts_hint = true
+      }
+      :link | :hinted_link => {
+        is_helped = move == :hinted_link
+        timeline.take_up(packing(index + 1), is_helped)
+        next = Visit { packing: index + 1, is_helped }
+        if is_helped { counts_hint = true }
       }
       :start_over => {
         timeline.start_over(packing(0))

@@ -24,6 +24,8 @@ pub fn taken_out(items: [Item], before: Bag, after: Bag) -> Text {
   "You take out {listed(items)}." + aftermath(items, before, after)
 }
 
+pub fn taken_up(bag: Bag) -> Text { "You take up the packing from the link." + overloads(bag) }
+
 pub fn judged(verdict: Verdict) -> Text {
   match verdict {
     :finishable(_) => "This can be finished."
@@ -40,9 +42,12 @@ fn aftermath(moved: [Item], before: Bag, after: Bag) -> Text {
     sentences.add(" That leaves {listed(spilled)} on the ground.")
   }
 
-  overloaded = Loads(after).crushed()
-  if not overloaded.is_empty() { sentences.add(" There’s too much on {listed(overloaded)}!") }
-  sentences
+  sentences + overloads(after)
+}
+
+fn overloads(bag: Bag) -> Text {
+  overloaded = Loads(bag).crushed()
+  if overloaded.is_empty() { "" } else { " There’s too much on {listed(overloaded)}!" }
 }
 
 expect listed([:eggs]) == "the eggs"
