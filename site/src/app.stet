@@ -3,6 +3,7 @@ import widgets/tooltips { Tooltips }
 import ./views/masthead { Masthead }
 import ./art/materials { Patterns }
 import ./art/scenery { Backdrop }
+import ./copying { BrowserCopier, Copier }
 import ./game
 import ./views/homecoming { Homecoming }
 import ./keys
@@ -12,6 +13,8 @@ import ./views/stage { Dragged, Stage }
 
 // The search works on sets of 64 bits, which are slow in JavaScript.
 const config = site.Config { wasm: ["site/src/search"] }
+
+with Copier = BrowserCopier {}
 
 view Page() {
   <div

@@ -1,7 +1,9 @@
 // The pack that's being played, and every move that the player can make.
+import browser
 import router
 import storage
 import ./bags { Bag }
+import ./copying { Copier }
 import ./hands { Hand, Point }
 import ./hints
 import ./items { Form, Item }
@@ -127,15 +129,28 @@ fn resume() {
   reset()
 }
 
-fn save() {
-  number = @quest.number
-  attempt = Attempt {
+fn current_attempt() -> Attempt {
+  Attempt {
     pieces: @bag.pieces,
     had_hint: @timeline.had_hint,
     plan: if @plan == @quest.deal { [] } else { @plan.solution.pieces },
   }
+}
 
+fn save() {
+  (number, attempt) = (@quest.number, current_attempt())
   @saved.change(it => it.attempts[number] = attempt)
+}
+
+// Returns the link if the browser won't copy it.
+pub fn share() -> Text? {
+  put_back()
+  @news = ""
+  code = links.code_for(current_attempt())
+  link = "{window.origin}{window.location.pathname}?pack={@quest.number}&bag={code}"
+  if await Copier.write(link) is not :copied { return link }
+  @news = "Link copied."
+  none
 }
 
 pub fn start_over() {

@@ -36,6 +36,11 @@ pub view Help(on.close) {
           "or takes out what has to go. Each costs the third star, unless Check says that it’s too "
           "early to tell."
         </p>
+        <p>
+          <strong>"Take it with you. "</strong>
+          "Share copies a link to your bag as it lies. If Check or Hint has cost the third star, "
+          "it does so wherever the link is opened, until the pack is started over."
+        </p>
       </div>
       <div class="stack">
         <p>"Enter picks up a card’s item, and drops it. A right click turns it."</p>

@@ -11,3 +11,10 @@ h1 {
 
 button { color: var(--paper) }
 .total { margin-right: 0.75rem; color: var(--gold); font-weight: 700 }
+
+/* The title and four buttons share one row. */
+@media (max-width: 26rem) {
+  .masthead { gap: 0 }
+  h1 { gap: 0.3rem; font-size: 4.6vw }
+  .masthead button { flex: none; width: 10.5vw; min-width: 0; padding-inline: 0 }
+}

@@ -3,11 +3,13 @@ import icons { Icon }
 import ../game
 import ../sounds
 import ./help { Help }
+import ./link_to_copy { LinkToCopy }
 import ./trail { Trail }
 
 pub view Masthead() {
   var shows_trail = false
   var shows_help = false
+  var uncopied_link: Text? = none
   live stars = game.progress.best_stars.values().sum()
 
   <header class="masthead dark">
@@ -24,6 +26,9 @@ pub view Masthead() {
       }
     >
       <Icon name={icons.map}/><span class="wide-only">"Packs"</span>
+    </button>
+    <button class="ghost" aria-label="Share" on.click={@uncopied_link = await game.share()}>
+      <Icon name={icons.share_2}/><span class="wide-only">"Share"</span>
     </button>
     <button
       class="ghost"
@@ -47,4 +52,7 @@ pub view Masthead() {
   </header>
   if @shows_help { <Help on.close={@shows_help = false}/> }
   if @shows_trail { <Trail on.close={@shows_trail = false}/> }
+  if @uncopied_link is some(link) {
+    <LinkToCopy link={link} on.close={@uncopied_link = none}/>
+  }
 }

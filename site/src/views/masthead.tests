@@ -1,4 +1,4 @@
-import test_tabs { css, open_tab }
+import test_tabs { css, open_blank_tab, open_tab }
 
 with test_tabs
 
@@ -8,6 +8,27 @@ test "muting is remembered" {
   tab.click("Mute")
   tab.reload()
   expect tab.attribute("Mute", "aria-pressed") == "true"
+}
+
+test "the title and its buttons fit in one row, from a narrow phone up" {
+  set_time_limit(120s)
+  tab = open_blank_tab()
+  if each(false, true) { tab.add_touch_screen() }
+  tab.store(:local, "progress", `{"latest":33,"attempts":[],"best_stars":[[1,3]]}`)
+  tab.visit("/")
+  for width in [320, 360, 420, 600, 900, 1220] {
+    tab.resize(width, 640)
+    (title, buttons) = (tab.bounding_box(css("h1")), tab.bounding_boxes(css(".masthead button")))
+    expect buttons.size == 4 and not tab.overflows_horizontally(css("html"))
+
+    // The crown is about as tall as one line of the title.
+    expect title.height < 1.5 * tab.bounding_box(css("h1 svg")).height
+    expect not tab.overflows_horizontally(css("h1"))
+    for box in buttons {
+      expect title.x + title.width <= box.x and box.x + box.width <= F64(width)
+      expect box.width >= 30.0 and buttons.count(it => it.overlaps(box)) == 1
+    }
+  }
 }
 
 test "the list of packs grows as far as the last one" {
