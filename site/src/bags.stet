@@ -145,7 +145,11 @@ pub fn Bag.has(self, item: Item) -> Bool {
 }
 
 // The order that the pieces went in doesn't matter.
-pub fn Bag.is_same_packing(self, other: Bag) -> Bool { Set.of(@pieces) == Set.of(other.pieces) }
+pub fn Bag.is_same_packing(self, other: Bag) -> Bool {
+  claim result == (every piece: Piece { @pieces.has(piece) == other.pieces.has(piece) })
+
+  Set.of(@pieces) == Set.of(other.pieces)
+}
 
 pub fn Bag.piece_of(self, item: Item) -> Piece? {
   claim every piece: Piece {

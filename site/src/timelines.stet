@@ -29,6 +29,15 @@ pub fn Timeline.count_hint(edit self) { @had_hint = true }
 
 // Moves to a packing that was made elsewhere, whose hint comes with it.
 pub fn Timeline.take_up(edit self, take bag: Bag, had_hint: Bool) {
+  claim @bag.is_same_packing(bag) and @had_hint == (had_hint or old @had_hint)
+
+  // The player's own packing is still there, or one Undo away.
+  claim if bag.is_same_packing(old @bag) {
+    @bag == old @bag and identical(@history, old @history)
+  } else {
+    @bag == bag and undone(self).bag == old @bag and not @can_redo()
+  }
+
   if not bag.is_same_packing(@bag) { @move_to(bag) }
   if had_hint { @count_hint() }
 }
