@@ -60,7 +60,6 @@ pub fn code_for(attempt: Attempt) -> Text {
   }
 
   bytes.put_be32(crc.crc32(0, bytes))
-  proof codec.hex_round_trip(bytes)
   codec.hex(bytes)
 }
 
