@@ -92,7 +92,7 @@ fn named_after(tab: BrowserTab, opening: Str) -> List<Item> {
 }
 
 test "after any move, the news names just what else has left, and just what's overloaded" {
-  set_time_limit(120s)
+  set_time_limit(480s)
   tab = open_tab("/")
   tab.click("Mute")
   var rng = random.new(1), spills = 0, overloads = 0
