@@ -85,6 +85,7 @@ These hold for every call that returns. That nothing panics or runs forever is o
 - **Check and Hint.** Check says that a packing can be finished only if it has a solution with all of the pack's things, nothing crushed, and every packed thing just as it lies. It has one too for the bag that any hint leaves, and for what's left once the things that Check names are out. The search isn't proved, so its solution is checked on every call, and so is that a hint's piece stays where it's put. A hint either adds one thing and moves nothing, or takes out just what it names, while the rest at most fall. There's a hint while anything is on the ground. An empty bag and a hint's bag are always known to be finishable, so only the first of a run of hints takes anything out. That the page hands each hint's solution to the next, through a reload too, is only tested.
 - **Undo.** A move or Start over leaves nothing to redo, and one Undo brings back the packing that it replaced. Start over clears the hint. Undoing it brings the hint back, and a second Undo goes on to the step before. Undo, Redo and moves never clear a hint. That no run of them, however long, leads to three stars for a packing that Check or Hint helped to make is only tested, against a plain model, for every run of seven steps and for random longer ones.
 - **Saving.** A packing of a pack's things is rebuilt exactly from its saved pieces, and saved pieces never bring in anything else. Writing those pieces to the browser and reading them back is only tested.
+- **Links.** A link's code gives back exactly the packing that was written into it, and whether a hint counted. That's for any packing of the pack's things in which no thing of two cells has a turn apart from its form. A code that's cut short anywhere is refused, and no code brings in a thing that wasn't dealt. Taking up a packing leaves the player's own in place if it's the same, and otherwise one Undo away. A hint then counts just if the link or the browser had one. That the page puts its own bag in the link, hands the code from the address to these rules, and saves the result is only tested.
 
 **A solution is checked on every deal.** The dealer searches at random, and it's proved that a deal can only be made from a bag that has the crown and crushes nothing, and that this bag earns three stars. That the search ends is only tested, for all 500 packs, and so is that each solution can be built by a player's drops.
 
@@ -96,9 +97,11 @@ These hold for every call that returns. That nothing panics or runs forever is o
 
 **Two seconds** was measured by hand. In Chromium on a desktop machine, the hardest opening bags took about 0.1 seconds, and the hardest bags that were found took under 0.5. The page does nothing else meanwhile, so the bag can't change under an answer. No phone has been timed.
 
+**A link adds at most 250 characters.** That's tested for all 500 packs, with everything packed and a hint's solution too. It's also only tested that a mistyped character or a thing in the air is refused, that edited links don't stop the page, and that a run of hints goes on through a link. A link has a checksum but no secret, so someone who knows the format can forge one without its hint.
+
 **The crown won't fit at first.** That's tested in all 500 opening bags, for every form, turn and place.
 
-Everything that's drawn or handled is only tested too: the figures and positions on the screen, dragging, touch, the keys, what a drop with no room leaves alone, the news, Check's marks, the buttons that undo and start over, two tabs and the walk home. After each event, the page's tests check that the bag and the hand have only what was dealt. The illustrations were checked by eye, and nobody has listened to the sounds.
+Everything that's drawn or handled is only tested too: the figures and positions on the screen, dragging, touch, the keys, what a drop with no room leaves alone, the news, Check's marks, the buttons that undo and start over, two tabs, copying a link and the walk home. After each event, the page's tests check that the bag and the hand have only what was dealt. The illustrations were checked by eye, and nobody has listened to the sounds.
 
 ## The code
 
@@ -110,8 +113,9 @@ Everything that's drawn or handled is only tested too: the figures and positions
 | deals, dealer, lessons, quests | The packs. Changing an item or the dealer redeals them, which golden/ notices |
 | piles, search | The search for a way to finish, and for what to take out. It runs as Wasm |
 | hints | What Check says and Hint does, with the checks on what the search finds |
-| timelines | The bag and its hint, through moves, Start over, Undo and Redo |
+| timelines | The bag and its hint, through moves, links, Start over, Undo and Redo |
 | progress, words | What's saved, and what's said |
+| links, copying | The code in a link, and the clipboard. Reordering the items or the forms would spoil links that have been sent |
 | game, pointer, keys, sounds | The state, and the input that changes it |
 | views/, art/ | The page, and its illustrations |
 
