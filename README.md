@@ -72,22 +72,24 @@ Links:
 
 ## What's proved
 
-These hold for every call that returns. That nothing panics or runs forever is only tested.
+The proofs are about the game's rules, and not the page around them. It's only tested that the page gives those rules the right bag, hint and link, and that it shows and saves their answers. It's also only tested that nothing crashes or runs forever.
 
 - **Cells.** An item has as many cells as its size, whatever its form, turn or contents. Which cells they are is only tested, and so is that they're all different, for every form and turn. The proofs below take those cells as given.
-- **Contents.** A piece weighs what its item and its contents do together. Only the pot, the open boot and the pointed hat ever hold anything in a bag, and only a thing of two cells. It stays in through a turn, and falls out just if the new form has no hollow.
+- **Contents.** A piece weighs what its item and its contents do together. Only the pot, the open boot and the pointed hat ever hold anything in a bag, and only a thing of two cells. That thing stays in through a turn, and through a change to any form that has a hollow. Otherwise it falls out.
 - **The bag.** Nothing overlaps, pokes out, hangs in the air or is in the bag twice.
-- **Moves.** Placing is accepted just if the piece fits there, and stuffing just if the holder is packed, can hold the thing and has nothing else in it. What's moved lands where it was put, or straight below. After placing, stuffing or taking out, every other piece has its form, turn and column, and is no higher. Nothing else is gained or lost, except contents that leave with their holder or are spilled from it. That a fall stops at the first thing in its way is only tested, and so is which place a drop chooses from the player's aim.
-- **Weight.** In any bag, each piece shares its weight, its contents' and its load exactly evenly among its cells that rest on something. Its load is just the shares that lie on it, and the floor bears just what was packed. So a piece has a load just if something lies on it, an only support bears everything, and no load reaches contents. That things don't rest on each other in a circle is checked on every call, and every form is tested for the gap that a circle would need.
+- **Moves.** Placing is accepted exactly when the piece fits there, and stuffing exactly when the holder is packed, can hold the thing and has nothing else in it. What's moved lands where it was put, or straight below. After placing, stuffing or taking out, every other piece keeps its form, turn and column, and is no higher. Nothing else is gained or lost, except contents that leave with their holder or are spilled from it. That a fall stops at the first thing in its way is only tested, and so is how a drop finds a place from the player's aim.
+- **Weight.** Each piece passes down its own weight, its contents' and its load, in exactly even shares among its cells that rest on something. A piece's load is the sum of the shares that lie on it, and the floor bears exactly what was packed. So a piece has a load exactly when something lies on it, a sole support bears everything, and no load reaches contents. That things don't rest on each other in a circle is checked on every call, and it's tested that no form has the gap that a circle would need.
 - **Arrows.** An arrow's amount is all that its piece passes to what's under it. That each support gets one arrow, and just one, is only tested, against a slow model on random bags.
 - **Crushing.** A packed thing comes home crushed if its load exceeds its limit, and only then. Rounding a load up to tenths never moves it across a limit.
-- **Stars.** A walk earns a star just if the crown is packed and isn't crushed, a second just if that's so of every belonging, and a third just if there was also no hint. Recording a walk never lowers a pack's best. That the page remembers a hint is only tested.
-- **Check and Hint.** Check says that a packing can be finished only if it has a solution with all of the pack's things, nothing crushed, and every packed thing just as it lies. It has one too for the bag that any hint leaves, and for what's left once the things that Check names are out. The search isn't proved, so its solution is checked on every call, and so is that a hint's piece stays where it's put. A hint either adds one thing and moves nothing, or takes out just what it names, while the rest at most fall. There's a hint while anything is on the ground. An empty bag and a hint's bag are always known to be finishable, so only the first of a run of hints takes anything out. That the page hands each hint's solution to the next, through a reload too, is only tested.
-- **Undo.** A move or Start over leaves nothing to redo, and one Undo brings back the packing that it replaced. Start over clears the hint. Undoing it brings the hint back, and a second Undo goes on to the step before. Undo, Redo and moves never clear a hint. That no run of them, however long, leads to three stars for a packing that Check or Hint helped to make is only tested, against a plain model, for every run of seven steps and for random longer ones.
-- **Saving.** A packing of a pack's things is rebuilt exactly from its saved pieces, and saved pieces never bring in anything else. Writing those pieces to the browser and reading them back is only tested.
-- **Links.** A link's code gives back exactly the packing that was written into it, and whether a hint counted. That's for any packing of the pack's things in which no thing of two cells has a turn apart from its form. A code that's cut short anywhere is refused, and no code brings in a thing that wasn't dealt. Taking up a packing leaves the player's own in place if it's the same, and otherwise one Undo away. A hint then counts just if the link or the browser had one. That the page puts its own bag in the link, hands the code from the address to these rules, and saves the result is only tested.
+- **Stars.** A walk earns no star unless the crown is packed and isn't crushed. Then it earns one, or two if that's so of every belonging, or three if there was also no hint. Recording a walk never lowers a pack's best.
+- **Check.** When it says that a packing can be finished, there's a way to add all the rest, with nothing crushed and nothing moved. When it names things to take out, what's left can be finished. The search isn't proved, so the solution that it finds is checked on every call. That Check is right to say "can't" is only tested. So is that it names the fewest things, which is only promised if that leaves five or fewer on the ground.
+- **Hint.** There's a hint while anything is on the ground. It either adds one thing and moves nothing, or takes out the things that it names and lets the rest fall. The bag that it leaves can be finished. That bag and an empty one are always known to be finishable, so in a run of hints only the first takes anything out. That an added piece stays where it's put is checked on every call.
+- **Undo.** A move or Start over leaves nothing to redo, and one Undo brings back the packing that it replaced. Start over clears the hint. Undoing it brings the hint back, and a second Undo goes on to the step before. Undo, Redo and moves never clear a hint. It's only tested that Redo brings back what was undone, and that no run of these leads to three stars for a packing that Check or Hint helped to make. Those tests try every run of seven steps, and random longer ones, against a plain model.
+- **Saving.** A packing is rebuilt exactly from its saved pieces, and saved pieces never bring in a thing that wasn't dealt.
+- **Links.** A link's code, which is the part after `&bag=`, gives back exactly the packing that was shared, and whether a hint counted. A code that's cut short is refused, and no code brings in a thing that wasn't dealt. The proof leaves out a bag in which a thing of two cells is turned some way other than its two forms, and a link to such a bag is called damaged. A player can't turn one so, but a hint can after a forged link (REVIEWS.md).
+- **Opening a link.** If its packing is the player's own, the bag and the steps to undo stay as they are. Otherwise the player's own is one Undo away. A hint then counts if the link or the browser had one, and only then. The proof stops at that moment: the page forgets the Undo after a reload, another link, a visit to another pack, or a move in another tab.
 
-**A solution is checked on every deal.** The dealer searches at random, and it's proved that a deal can only be made from a bag that has the crown and crushes nothing, and that this bag earns three stars. That the search ends is only tested, for all 500 packs, and so is that each solution can be built by a player's drops.
+**A solution is checked on every deal.** The dealer searches at random, and it's proved that every deal comes with a packing of all its things, crown included, that crushes nothing and earns three stars. That the dealer's search ends is only tested, for all 500 packs, and so is that each solution can be built by a player's drops.
 
 ## What's only tested
 
@@ -97,7 +99,7 @@ These hold for every call that returns. That nothing panics or runs forever is o
 
 **Two seconds** was measured by hand. In Chromium on a desktop machine, the hardest opening bags took about 0.1 seconds, and the hardest bags that were found took under 0.5. The page does nothing else meanwhile, so the bag can't change under an answer. No phone has been timed.
 
-**A link adds at most 250 characters.** That's tested for all 500 packs, with everything packed and a hint's solution too. It's also only tested that a mistyped character or a thing in the air is refused, that edited links don't stop the page, and that a run of hints goes on through a link. A link has a checksum but no secret, so someone who knows the format can forge one without its hint.
+**A link adds at most 250 characters.** That's tested for all 500 packs, with everything packed and a hint's solution too. It's also only tested that a mistyped character in the code or a thing in the air is refused, that edited links don't stop the page, and that a run of hints goes on through a link. The code has a checksum but no secret, so someone who knows the format can forge one without its hint. The checksum leaves out the pack's number, so a wrong number is only noticed if the packing isn't one of that pack's.
 
 **The crown won't fit at first.** That's tested in all 500 opening bags, for every form, turn and place.
 
