@@ -1,6 +1,6 @@
 // Tabs on different packs, which save at the same moment.
-import test_tabs { BrowserTab, open_blank_tab, open_tab }
-import ./playing { all_saved, handle, tally }
+import test_tabs { BrowserTab, becomes_true, css, open_blank_tab, open_tab }
+import ./playing { all_saved, handle, in_hand, news, packing, solve_first_pack, tally, walk_home }
 
 with test_tabs
 
@@ -51,4 +51,62 @@ test "links to two packs can be opened at once" {
   expect tally(tab) == "0 of 5 packed"
   tab.visit("/?pack=102")
   expect tally(tab) == "0 of 11 packed"
+}
+
+// Everything that a player can do that's saved.
+type Deed = look | move | undo | redo | check | hint | walk | start_over | link | next_pack
+
+fn carry_out(tab: BrowserTab, deed: Deed) {
+  if deed is :move | :undo | :redo { tab.click("Tip out") }
+  if deed is :undo | :redo { tab.click("Undo") }
+  if deed is :walk | :start_over | :next_pack { _ = walk_home(tab) }
+  match deed {
+    :look | :move | :undo => {}
+    :redo => tab.click("Redo")
+    :check => tab.click("Check")
+    :hint => tab.click("Hint")
+    :walk => tab.click("Back to the pack")
+    :start_over => tab.click("Start over")
+    :link => tab.visit("{tab.address()}{empty_bag}")
+    :next_pack => tab.click("Next pack")
+  }
+}
+
+// The pack's packing and hint, as its link has them, and its best stars.
+fn kept(tab: BrowserTab, number: Int) -> (Text, Text) {
+  tab.visit("/?pack={number}")
+  tab.click("Share")
+  expect becomes_true(2s, () => news(tab) == "Link copied.")
+  code = tab.copied()?.cut_text("&bag=").1 else panic("no link was copied")
+  tab.click("Packs")
+  (code, tab.name_of(css("a[href='?pack={number}'] .rating")))
+}
+
+test "whatever is done in one pack, and however late it's saved, another pack loses nothing" {
+  set_time_limit(240s)
+  tab = open_tab("/?pack=2")
+  tab.click("Mute")
+
+  // This packs the crown, so that a walk in pack 2 earns a star.
+  for _ in 0..4 { tab.click("Hint") }
+  tab.visit("/?pack=1")
+  other = open_laggard(tab, "/?pack=2")
+  carry_out(other.tab, each(Deed.all))
+
+  // Meanwhile, pack 1 gets a packing, a hint, stars, steps in both directions and a full hand.
+  tab.click("Check")
+  solve_first_pack(tab)
+  _ = walk_home(tab)
+  tab.click("Back to the pack")
+  tab.click("Tip out")
+  tab.click("Undo")
+  handle(tab, :bottle, "left")
+  shown = packing(tab)
+  first = kept(open_tab("/?pack=1"), 1)
+  expect first.0.starts_with("0104") and first.1 == "2 of 3 stars"
+
+  other.deliver(tab)
+  expect packing(tab) == shown and in_hand(tab) == "Bottle"
+  expect tab.is_enabled("Undo") and tab.is_enabled("Redo")
+  expect kept(tab, 1) == first and kept(tab, 2) == kept(other.tab, 2)
 }
