@@ -45,6 +45,8 @@ Decided here:
 - A hint counts until the pack is started over, even if it's undone. Undoing Start over brings back the packing, and any hint that it cleared. Only the Start over button ever clears a hint, so no run of Undo and Redo leads to three stars for a packing that a hint helped to make.
 - On a narrow phone, while a held thing is shown in the pack, the arrows onto it and from it show their amounts, clear of the tags and of each other. The other arrows are bare. If there's no room where a packed thing is aimed, the amounts stay where it lay. Contents have no arrows.
 - The browser remembers each pack as it was left, and its best stars. Two tabs on the same pack share one bag, and its hint. A move in one shows in the other, which then has an empty hand and nothing to undo, and is back from any walk. A press that moves nothing isn't a move.
+- **Whatever the timing, nothing done in one pack changes another's packing, hint, steps to undo or best stars.** What earlier versions of the page saved is never written over, and counts for each pack until that's next saved. Best stars are the better of the two.
+- If the browser won't save, the page says so, keeps the changes in that tab, and saves them once it can.
 
 Check and Hint:
 
@@ -116,9 +118,9 @@ Everything that's drawn or handled is only tested too: the figures and positions
 | piles, search | The search for a way to finish, and for what to take out. It runs as Wasm |
 | hints | What Check says and Hint does, with the checks on what the search finds |
 | timelines | The bag and its hint, through moves, links, Start over, Undo and Redo |
-| progress, words | What's saved, and what's said |
+| progress, saves, words | What's saved, the browser's storage, and what's said |
 | links, copying | The code in a link, and the clipboard. Reordering the items or the forms would spoil links that have been sent |
 | game, pointer, keys, sounds | The state, and the input that changes it |
 | views/, art/ | The page, and its illustrations |
 
-It uses Stet's look, icons, dialogs, tooltips, shortcuts and undo. It leaves extra/sortable, which puts rows in order and can't place shapes on a grid; extra/data_table, since the belongings are pictures to pick up and not rows to sort; and toasts, since there's news after every move, and it belongs beside the pack.
+It uses Stet's look, icons, dialogs, tooltips, shortcuts and undo, and a toast for a save that fails. The news isn't a toast, since it comes after every move and belongs beside the pack. It leaves extra/sortable, which puts rows in order and can't place shapes on a grid; extra/data_table, since the belongings are pictures to pick up and not rows to sort; and `storage.records`, which loads and saves a moment late, so that a page would open on the wrong bag and a quick reload would be questioned.

@@ -1,4 +1,5 @@
 import site
+import widgets/toasts { ToastList }
 import widgets/tooltips { Tooltips }
 import ./views/masthead { Masthead }
 import ./art/materials { Patterns }
@@ -34,6 +35,7 @@ view Page() {
     </main>
     <Dragged/>
     if game.has_set_off { <Homecoming/> }
+    <ToastList/>
     <Tooltips/>
   </div>
 }

@@ -3,7 +3,8 @@ import test_tabs { BrowserTab, css, open_tab }
 import ./fixtures { piece }
 import ./items { Item }
 import ./playing {
-  drawn_at, handle, in_hand, news, open_with, packing, solve_first_pack, tally, walk_home,
+  all_saved, drawn_at, handle, in_hand, news, open_with, packing, solve_first_pack, tally,
+  walk_home,
 }
 import ./quests { Quest }
 
@@ -99,12 +100,12 @@ test "an empty bag can be finished, one thing at a time" {
 test "it costs nothing to be told that it's too early, and a hint still makes a way" {
   set_time_limit(120s)
   tab = open_with(40, [piece(:crown_whole, 1, 4)])
-  saved = tab.stored(:local, "progress")
+  saved = all_saved(tab)
   expect press(tab, "Check") == "It’s too early to tell."
   expect marked(tab) == []
-  expect tab.stored(:local, "progress") == saved and saved?.contains(`"had_hint":false`) == true
+  expect all_saved(tab) == saved and saved.get("progress")?.contains(`"had_hint":false`) == true
   handle(tab, :crown, "left enter")
-  expect tab.stored(:local, "progress")?.contains(`"had_hint":false`) == true
+  expect tab.stored(:local, "pack/40")?.contains(`"had_hint":false`) == true
   tab.click("Undo")
   expect press(tab, "Hint") == "You take out the crown." and press(tab, "Check") == can_be
 }

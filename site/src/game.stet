@@ -11,19 +11,19 @@ import ./links
 import ./loads { Loads }
 import ./outcomes
 import ./pieces { Piece }
-import ./progress { Attempt, Progress }
+import ./progress { Attempt }
 import ./quests { Number, Quest }
+import ./saves
 import ./shapes { Cell }
 import ./sounds
 import ./timelines { Timeline }
 import ./words
 
-live saved = storage.slot("progress", Progress {}, on.outside_change: resume())
-pub live progress = @saved.value
+live other_tabs = storage.watch("", on.outside_change: catch_up())
 
 live number_in_address: Number? = Number.of(router.query("pack")?.to_int() else 0)
 
-pub var quest = Quest(@number_in_address else @progress.latest)
+pub var quest = Quest(@number_in_address else saves.latest())
 var timeline = Timeline(@quest.start)
 pub live bag = @timeline.bag
 pub var hand: Hand? = none
@@ -85,11 +85,16 @@ task follow_address {
 }
 
 // A tab that's frozen, or in the back/forward cache, doesn't hear what other tabs save.
-task catch_up {
+task wake_up {
   loop {
     await Window.wait_for(["visibilitychange"])
-    @saved.read_again()
+    catch_up()
   }
+}
+
+fn catch_up() {
+  saves.catch_up()
+  resume()
 }
 
 fn open(number: Number) {
@@ -98,7 +103,7 @@ fn open(number: Number) {
   @plan = @quest.deal
   reset()
   resume()
-  @saved.change(it => it.latest = number)
+  saves.set_latest(number)
 }
 
 // There's no sound, since a browser allows none until the player has pressed something.
@@ -117,7 +122,7 @@ fn take_up(code: Str) {
 // Takes up the pack as it was last saved, by this tab or another. The hand and the steps to undo
 // belong to the older bag, so they go with it.
 fn resume() {
-  attempt = @progress.attempts.get(@quest.number) else return
+  attempt = saves.attempt(@quest.number) else return
   left = attempt.bag_for(@quest) else return
   @plan = attempt.plan_for(@quest)
 
@@ -137,10 +142,7 @@ fn current_attempt() -> Attempt {
   }
 }
 
-fn save() {
-  (number, attempt) = (@quest.number, current_attempt())
-  @saved.change(it => it.attempts[number] = attempt)
-}
+fn save() { saves.set_attempt(@quest.number, current_attempt()) }
 
 // Returns the link if the browser won't copy it.
 pub fn share() -> Text? {
@@ -278,8 +280,7 @@ fn stepped_from(before: Bag, sentence: Str) {
 pub fn set_off() {
   put_back()
   @has_set_off = true
-  (number, stars) = (@quest.number, @ending.stars)
-  @saved.change(it => it.award(number, stars))
+  saves.award(@quest.number, @ending.stars)
 }
 
 pub fn come_back() { @has_set_off = false }

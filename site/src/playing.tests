@@ -16,7 +16,10 @@ pub fn open_with(number: Int, pieces: [Piece]) -> BrowserTab {
 
 // All that the tab's browser has saved, by its key.
 pub fn all_saved(tab: BrowserTab) -> Map<Text, Text> {
-  Map.of(tab.stored_keys(:local), name => (name, tab.stored(:local, name) else panic("it's listed")))
+  Map.of(
+    tab.stored_keys(:local),
+    name => (name, tab.stored(:local, name) else panic("it's listed")),
+  )
 }
 
 // Picks up the item by its card, and then presses each of the keys, which have spaces between them.

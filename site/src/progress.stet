@@ -10,6 +10,9 @@ import ./quests { Number, Quest }
 // dealer's.
 pub data Attempt { pieces: List<Piece>, had_hint: Bool, plan: List<Piece> = [] }
 
+Attempt is Json { is_saved = true }
+
+// Earlier versions of the page saved all the packs together, like this.
 pub data Progress {
   latest: Number = 1,
   attempts: Map<Int, Attempt> = Map(),
@@ -44,12 +47,17 @@ pub proof fn is_resumed_exactly(quest: Quest, bag: Bag, had_hint: Bool) {
   claim if attempt.bag_for(quest) returns resumed { resumed == bag }
 }
 
-pub fn Progress.stars(self, number: Int) -> Stars { @best_stars.get(number) else 0 }
+pub data BestStars { by_pack: Map<Int, Stars> }
 
-pub fn Progress.award(edit self, number: Number, stars: Stars) {
+pub fn BestStars.stars(self, number: Int) -> Stars { @by_pack.get(number) else 0 }
+
+// Returns whether it's a new best.
+pub fn BestStars.award(edit self, number: Number, stars: Stars) -> Bool {
   // A worse walk never costs a star.
-  claim @stars(number) == max(stars, old @stars(number))
+  claim @stars(number) == max(stars, old @stars(number)) and result == (stars > old @stars(number))
   claim every other: Int { other == number or @stars(other) == (old self).stars(other) }
 
-  if stars > @stars(number) { @best_stars[number] = stars }
+  if stars <= @stars(number) { return false }
+  @by_pack[number] = stars
+  true
 }

@@ -3,7 +3,9 @@ import test_tabs { BrowserTab, css, open_blank_tab, open_tab }
 import ./fixtures { bag_of, piece }
 import ./hints
 import ./items { Item }
-import ./playing { drawn_at, handle, open_with, packing, solve_first_pack }
+import ./playing {
+  all_saved, drawn_at, handle, open_with, packing, solve_first_pack, tally, walk_home,
+}
 
 test "a saved bag is refused if it overlaps, repeats an item, or has what wasn't dealt" {
   pieces: List<Piece> = each(
@@ -66,6 +68,67 @@ test "what was saved before there were plans still opens" with test_tabs {
   expect tab.texts(css(".tally, .total")) == ["3 stars", "1 of 4 packed"]
   tab.click("Hint")
   expect tab.texts(css(".tally")) == ["2 of 4 packed"] and drawn_at(tab, :boot) == (2, 1)
+}
+
+test "what was saved for all the packs together is still there after play in some" with test_tabs {
+  set_time_limit(120s)
+  tab = open_blank_tab()
+  tab.store(
+    :local,
+    "progress",
+    `{"latest":2,"attempts":[[2,{"pieces":[],"had_hint":false,"plan":[]}],[1,{"pieces":[],"had_hint":true,"plan":[]}],[3,{"pieces":[],"had_hint":false,"plan":[]}]],"best_stars":[[1,1],[2,3]]}`,
+  )
+  tab.visit("/")
+  expect tab.address() == "/?pack=2" and tally(tab) == "0 of 5 packed"
+  handle(tab, :crown, "enter")
+  expect walk_home(tab).ends_with("1 of 3 stars")
+
+  tab.visit("/?pack=1")
+  handle(tab, :flail, "f enter")
+  handle(tab, :blanket, "f enter")
+  handle(tab, :crown, "enter")
+  handle(tab, :bottle, "right right right enter")
+  expect walk_home(tab) == "Everything is home: 2 of 3 stars"
+
+  for (number, packed) in [(1, "4 of 4"), (2, "1 of 5"), (3, "0 of 4")] {
+    tab.visit("/?pack={number}")
+    expect tab.texts(css(".tally, .total")) == ["5 stars", "{packed} packed"]
+  }
+}
+
+const warning = "Your changes couldn’t be saved on this device."
+
+test "what the browser won't save is warned of, kept, and saved once it can be" with test_tabs {
+  set_time_limit(120s)
+  tab = open_tab("/?pack=1")
+  tab.set_storage_full(true)
+  solve_first_pack(tab)
+  _ = walk_home(tab)
+  tab.click("Next pack")
+  tab.back()
+  expect tab.is_visible(warning)
+  expect tab.texts(css(".tally, .total")) == ["3 stars", "4 of 4 packed"]
+
+  tab.forward()
+  tab.set_storage_full(false)
+  tab.click(each("Tip out", "Try again"))
+  expect not tab.is_visible(warning)
+  tab.visit("/?pack=1")
+  expect tab.texts(css(".tally, .total")) == ["3 stars", "4 of 4 packed"]
+}
+
+test "a save that was refused never replaces another tab's later one" with test_tabs {
+  set_time_limit(120s)
+  tab = open_tab("/?pack=1")
+  tab.set_storage_full(true)
+  tab.click("Tip out")
+  tab.click("Packs")
+  tab.click(css("a[href='?pack=2']"))
+  tab.set_storage_full(false)
+  solve_first_pack(open_tab("/?pack=1"))
+  tab.click("Tip out")
+  tab.back()
+  expect tally(tab) == "4 of 4 packed"
 }
 
 test "a hint stays with its own pack, through a visit to another" with test_tabs {
@@ -172,7 +235,7 @@ test "a tab that slept through another's moves catches up when it's shown" with 
   elsewhere.click("Mute")
   solve_first_pack(elsewhere)
   sleeper.hide()
-  sleeper.store(:local, "progress", elsewhere.stored(:local, "progress"), is_heard: false)
+  for name, text in all_saved(elsewhere) { sleeper.store(:local, name, text, is_heard: false) }
   sleeper.show()
   expect sleeper.texts(css(".tally")) == ["4 of 4 packed"]
 }
@@ -196,7 +259,7 @@ test "two tabs keep each other's packs and stars" with test_tabs {
 
 test "nonsense in the address or in storage leads to the first pack" with test_tabs {
   tab = open_blank_tab()
-  tab.store(:local, "progress", "[nonsense")
+  for name in ["progress", "latest", "pack/1", "stars/1"] { tab.store(:local, name, "[nonsense") }
   tab.visit("/?pack={each("0", "501", "crown")}")
   expect tab.address() == "/?pack=1" and tab.texts(css(".tally")) == ["3 of 4 packed"]
 }

@@ -7,7 +7,8 @@ import ./hints
 import ./links
 import ./pieces { Piece }
 import ./playing {
-  card, drawn_at, handle, in_hand, news, open_with, packing, solve_first_pack, tally, walk_home,
+  all_saved, card, drawn_at, handle, in_hand, news, open_with, packing, solve_first_pack, tally,
+  walk_home,
 }
 import ./progress { Attempt }
 import ./quests { Quest }
@@ -144,11 +145,11 @@ test "Share leaves the bag, its marks, the steps and what's saved, though a move
   tab.click("Tip out")
   tab.click("Undo")
   tab.click("Check")
-  (before, saved) = (packing(tab), tab.stored(:local, "progress"))
+  (before, saved) = (packing(tab), all_saved(tab))
   handle(tab, :bottle, "down")
   expect packing(tab) != before
   expect packing(open_fresh(share(tab))) == before
-  expect packing(tab) == before and tab.stored(:local, "progress") == saved
+  expect packing(tab) == before and all_saved(tab) == saved
   expect tab.is_visible("take out") and tab.is_enabled("Undo") and tab.is_enabled("Redo")
 }
 
@@ -231,7 +232,7 @@ test "a damaged link leaves the pack as it was, and all that's saved" {
   set_time_limit(120s)
   tab = open_tab("/?pack=3")
   handle(tab, :rope, "backspace")
-  (own, saved) = (packing(tab), tab.stored(:local, "progress"))
+  (own, saved) = (packing(tab), all_saved(tab))
   code = links.code_for(Attempt { pieces: [], had_hint: true })
   for query in [
     "pack=3&bag", "pack=3&bag=", "pack=3&bag=%", "pack=3&bag=%ff%00",
@@ -240,7 +241,7 @@ test "a damaged link leaves the pack as it was, and all that's saved" {
   ] {
     tab.visit("/?{query}")
     expect news(tab) == damaged and tab.address() == "/?pack=3" and tab.is_disabled("Undo")
-    expect packing(tab) == own and tab.stored(:local, "progress") == saved
+    expect packing(tab) == own and all_saved(tab) == saved
   }
 }
 

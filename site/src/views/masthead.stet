@@ -1,6 +1,7 @@
 // The title, and the buttons beside it.
 import icons { Icon }
 import ../game
+import ../saves
 import ../sounds
 import ./help { Help }
 import ./link_to_copy { LinkToCopy }
@@ -10,7 +11,7 @@ pub view Masthead() {
   var shows_trail = false
   var shows_help = false
   var uncopied_link: Text? = none
-  live stars = game.progress.best_stars.values().sum()
+  live stars = saves.best_stars.by_pack.values().sum()
 
   <header class="masthead dark">
     <h1><Icon name={icons.crown}/>"Room for the Crown"</h1>

@@ -2,6 +2,7 @@
 import widgets/dialog { Dialog }
 import ../game
 import ../quests { Number }
+import ../saves
 import ./rating { Rating }
 
 const batch_size = 12
@@ -38,6 +39,6 @@ view Stop(number: Number, on.choose) {
   >
     <small>"Pack {number} · {room.width} × {room.height}"</small>
     <strong>{quests.title(number)}</strong>
-    <Rating stars={game.progress.stars(number)}/>
+    <Rating stars={saves.best_stars.stars(number)}/>
   </a>
 }

@@ -1,0 +1,82 @@
+// What the browser remembers. It has no lock on its storage, so of two tabs that save under one
+// name at once, one loses. Each pack is therefore saved under names of its own.
+import json
+import storage
+import widgets/toasts
+import ./outcomes { Stars }
+import ./progress { Attempt, BestStars, Progress }
+import ./quests { Number }
+
+// This is never written. It stands in for whatever hasn't been saved since.
+live earlier = storage.slot("progress", Progress {})
+
+// A text that the browser refused to save, and the one that it was to replace.
+data Unsaved { text: Text, over: Text? }
+
+var unsaved = Map<Text, Unsaved>()
+
+pub var best_stars = read_stars()
+
+task warn {
+  run while not @unsaved.is_empty()
+
+  warning = "Your changes couldn’t be saved on this device."
+  while await toasts.show_with_button(warning, "Try again", kind: :error, duration: 0s) { retry() }
+}
+
+pub fn latest() -> Number {
+  Number.of(read("latest")?.to_int() else 0) else @earlier.value.latest
+}
+
+pub fn set_latest(number: Number) { write("latest", "{number}") }
+
+pub fn attempt(number: Number) -> Attempt? {
+  json.try_decode<Attempt>(read("pack/{number}") else "") else @earlier.value.attempts.get(number)
+}
+
+pub fn set_attempt(number: Number, attempt: Attempt) {
+  write("pack/{number}", json.encode(attempt))
+}
+
+pub fn award(number: Number, stars: Stars) {
+  catch_up()
+  if @best_stars.award(number, stars) { write("stars/{number}", "{stars}") }
+}
+
+// Takes in what other tabs have saved.
+pub fn catch_up() {
+  @earlier.read_again()
+  @best_stars = read_stars()
+}
+
+fn read_stars() -> BestStars {
+  var best = BestStars { by_pack: @earlier.value.best_stars }
+  for number in 1..=quests.last_number {
+    _ = best.award(number, Stars.of(read("stars/{number}")?.to_int() else 0) else 0)
+  }
+
+  best
+}
+
+// What this tab couldn't save still counts here, until another tab saves in its place.
+fn read(name: Str) -> Text? {
+  stored = Storage.get(:local, name)
+  if @unsaved.get(name) is some(waiting) and waiting.over == stored { waiting.text } else { stored }
+}
+
+fn write(name: Str, text: Str) {
+  if Storage.set(:local, name, text) {
+    _ = @unsaved.swap_remove(name)
+    retry()
+  } else {
+    @unsaved[name] = Unsaved { text, over: Storage.get(:local, name) }
+  }
+}
+
+fn retry() {
+  for name, waiting in copy @unsaved {
+    if Storage.get(:local, name) != waiting.over or Storage.set(:local, name, waiting.text) {
+      _ = @unsaved.swap_remove(name)
+    }
+  }
+}
