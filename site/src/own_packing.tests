@@ -1,6 +1,10 @@
 // The player's own packing, which is one Undo away from a link's until the next move.
+import random
 import test_tabs { BrowserTab, css, open_tab }
+import ./links
 import ./playing { handle, packing, solve_first_pack, tally, walk_home }
+import ./progress { Attempt }
+import ./quests { Quest }
 
 with test_tabs
 
@@ -65,4 +69,88 @@ test "it comes back with the stars that it had earned" {
   expect tab.is_enabled("Undo")
   tab.click("Undo")
   expect walk_home(tab) == "Everything is home: {stars} of 3 stars"
+}
+
+type Event =
+  | link
+  | reload
+  | other_pack
+  | undo
+  | redo
+  | check
+  | share
+  | walk
+  | idle_drop
+  | move
+  | hint
+  | start_over
+
+// Links are opened often, so that most events come after one.
+const events: List<Event> = Event.all + [:link, :link, :link, :undo]
+
+fn act(tab: BrowserTab, event: Event, links_sent: [Text], edit rng: random.Rng) {
+  match event {
+    :link => tab.visit(links_sent[rng.below(links_sent.size)])
+    :reload => tab.reload()
+    :other_pack => {
+      tab.click("Packs")
+      tab.click(css("a[href='?pack=7']"))
+      tab.click("Hint")
+      tab.back()
+    }
+    :undo => tab.press("ctrl+z")
+    :redo => tab.press("ctrl+shift+z")
+    :check | :hint if tab.is_disabled("Check") => {}
+    :check => tab.click("Check")
+    :hint => tab.click("Hint")
+    :share => tab.click("Share")
+    :walk | :start_over => {
+      _ = walk_home(tab)
+      tab.click(if event == :walk { "Back to the pack" } else { "Start over" })
+    }
+    :idle_drop => handle(
+      tab,
+      :ingot,
+      if tab.count(css("#card-ingot.packed")) == 1 { "enter" } else { "backspace" },
+    )
+    :move => handle(
+      tab,
+      :ingot,
+      if tab.count(css("#card-ingot.packed")) == 1 {
+        "backspace"
+      } else {
+        "right right right enter escape"
+      },
+    )
+  }
+}
+
+test "whatever comes between a link and the next move, it's one Undo away in every tab" {
+  set_time_limit(240s)
+  tabs = [open_without_eggs(), open_tab("/?pack=2")]
+  bags = [Quest(2).start, Quest(2).start.without(:eggs), Quest(2).deal.solution]
+  codes = bags.map(bag => links.code_for(Attempt { pieces: bag.pieces, had_hint: false }))
+  links_sent = codes.map(code => "/?pack=2&bag={code}") + [empty_link, ingot_link]
+
+  var rng = random.new(each(1, 2, 3)), own: List<Text>? = none, returns = 0
+  for _ in 0..30 {
+    (tab, event) = (tabs[rng.below(2)], events[rng.below(events.size)])
+    before = packing(tab)
+    act(tab, event, links_sent, edit rng)
+    now = packing(tab)
+    if event == :link and own is none and now != before { own = before }
+    if event == :start_over or (event is :move | :hint and now != before) { own = none }
+
+    expect packing(tabs[0]) == packing(tabs[1])
+    if own is some(mine) {
+      for it in tabs { expect it.is_enabled("Undo") == (now != mine) }
+      if event == :undo { expect now == mine }
+      if event == :undo and before != mine { returns += 1 }
+    } else if event is :link | :reload | :other_pack {
+      expect tab.is_disabled("Undo")
+    }
+  }
+
+  // The draws did reach an Undo from a link.
+  expect returns > 0
 }

@@ -42,6 +42,12 @@ pub fn Timeline.take_up(edit self, take bag: Bag, had_hint: Bool) {
   if had_hint { @count_hint() }
 }
 
+// A second link doesn't put the player's own packing any further away.
+pub proof fn keeps_own_through_links(own: Bag, first: Bag, second: Bag) {
+  spec timeline = taken_up(taken_up(Timeline(own), first), second)
+  claim timeline.bag.is_same_packing(own) or undone(timeline).bag == own
+}
+
 pub fn Timeline.start_over(edit self, take start: Bag) {
   claim @bag == start and not @had_hint and not @can_redo()
 
@@ -85,5 +91,11 @@ fn Timeline.return_to(edit self, step: Step) {
 spec fn undone(timeline: Timeline) -> Timeline {
   var after = timeline
   _ = after.undo()
+  after
+}
+
+spec fn taken_up(timeline: Timeline, bag: Bag) -> Timeline {
+  var after = timeline
+  after.take_up(bag, false)
   after
 }
