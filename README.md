@@ -44,7 +44,7 @@ Decided here:
 - Start over is one step of Undo, even if the bag was already as it was found. The earlier steps are kept behind it, and nothing is left to redo.
 - A hint counts until the pack is started over, even if it's undone. Undoing Start over brings back the packing, and any hint that it cleared. Only the Start over button ever clears a hint, so no run of Undo and Redo leads to three stars for a packing that a hint helped to make.
 - On a narrow phone, while a held thing is shown in the pack, the arrows onto it and from it show their amounts, clear of the tags and of each other. The other arrows are bare. If there's no room where a packed thing is aimed, the amounts stay where it lay. Contents have no arrows.
-- The browser remembers each pack as it was left, and its best stars. Two tabs on the same pack share one bag, and its hint. A move in one shows in the other, which then has an empty hand and nothing to undo, and is back from any walk. A press that moves nothing isn't a move.
+- The browser remembers each pack as it was left, and its best stars. Two tabs on the same pack share one bag, and its hint. A move in one shows in the other, which then has an empty hand and nothing to undo but a link, and is back from any walk. A press that moves nothing isn't a move.
 - **Whatever the timing, nothing done in one pack changes another's packing, hint, steps to undo or best stars.** What earlier versions of the page saved is never written over, and counts for each pack until that's next saved. Best stars are the better of the two.
 - If the browser won't save, the page says so, keeps the changes in that tab, and saves them once it can.
 
@@ -66,10 +66,11 @@ Links:
 - Share puts back whatever is held, and copies a link to the bag as it lies. If the browser won't copy it, the page shows the link. Sharing changes neither the bag, the marks nor the steps to undo and redo.
 - A link is the pack's address with at most 250 characters added, and needs no server.
 - **A link gives back exactly the packing that was shared,** in any browser: every form, turn, place and contents. The rest is on the ground. The news says so, and then names any overload.
-- Opening a link is saved like any move, and earns no stars until the walk. One Undo brings back the packing that this browser had, and if that was the same there's no step. The address becomes the pack's plain one.
+- Opening a link is saved, and earns no stars until the walk. The address becomes the pack's plain one.
+- **However many links are opened, the player's own packing is one Undo away until the next move in that pack.** That's so in any tab on the pack, while the bag is as a link left it. If the two packings are the same, there's no step. Hint and Tip out are moves, and Start over ends it too, even if they're then undone. Undo, Redo, Check, Share, a walk, a reload and a visit to another pack don't. No other step survives a reload.
 - **A link carries its hint.** If a hint counted when it was shared, one counts where it's opened, even after Undo, until the pack is started over. A link never clears this browser's own hint. A run of hints goes on through a link, as through a reload.
 - A link is damaged if it's cut short or mistyped, names no pack, or isn't a packing of that pack's things. That includes one with a thing in the air, or in a turn that no player could give it. The pack then opens as this browser left it, at its plain address, and the news says that the link is damaged.
-- **No link, however it's been edited, loses the player's own packing beyond one Undo, or stops the page working.** As after any move, the step to undo belongs to that tab, and doesn't survive a reload.
+- **No link, however it's been edited, loses the player's own packing beyond one Undo, or stops the page working.**
 - On a phone 320 pixels wide, the title and the buttons beside it fit in one row.
 
 ## What's proved
@@ -89,7 +90,7 @@ The proofs are about the game's rules, and not the page around them. It's only t
 - **Undo.** A move or Start over leaves nothing to redo, and one Undo brings back the packing that it replaced. Start over clears the hint. Undoing it brings the hint back, and a second Undo goes on to the step before. Undo, Redo and moves never clear a hint. It's only tested that Redo brings back what was undone, and that no run of these leads to three stars for a packing that Check or Hint helped to make. Those tests try every run of seven steps, and random longer ones, against a plain model.
 - **Saving.** A packing is rebuilt exactly from its saved pieces, and saved pieces never bring in a thing that wasn't dealt.
 - **Links.** A link's code, which is the part after `&bag=`, gives back exactly the packing that was shared, and whether a hint counted. A code that's cut short is refused, and no code brings in a thing that wasn't dealt. The proof leaves out a bag in which a thing of two cells is turned some way other than its two forms, and a link to such a bag is called damaged. A player can't turn one so, but a hint can after a forged link (REVIEWS.md).
-- **Opening a link.** If its packing is the player's own, the bag and the steps to undo stay as they are. Otherwise the player's own is one Undo away. A hint then counts if the link or the browser had one, and only then. The proof stops at that moment: the page forgets the Undo after a reload, another link, a visit to another pack, or a move in another tab.
+- **Opening a link.** If its packing is the one in the bag, the bag and the steps to undo stay as they are. Through any run of links, Undo and Redo, the player's own packing is the same one, and is either in the bag or one Undo away. After a move or Start over, the new bag is the player's own. A link's hint counts, and so does one that the browser had, and a link brings no other. What's made for saving gives back the same packing, the same hint and the same packing of the player's own. Its trip through the browser's storage is only tested.
 
 **A solution is checked on every deal.** The dealer searches at random, and it's proved that every deal comes with a packing of all its things, crown included, that crushes nothing and earns three stars. That the dealer's search ends is only tested, for all 500 packs, and so is that each solution can be built by a player's drops.
 

@@ -11,7 +11,7 @@ import ./links
 import ./loads { Loads }
 import ./outcomes
 import ./pieces { Piece }
-import ./progress { Attempt }
+import ./progress { Attempt, SavedPack }
 import ./quests { Number, Quest }
 import ./saves
 import ./shapes { Cell }
@@ -122,15 +122,17 @@ fn take_up(code: Str) {
 // Takes up the pack as it was last saved, by this tab or another. The hand and the steps to undo
 // belong to the older bag, so they go with it.
 fn resume() {
-  attempt = saves.attempt(@quest.number) else return
-  left = attempt.bag_for(@quest) else return
-  @plan = attempt.plan_for(@quest)
+  saved = saves.pack(@quest.number) else return
+  left = saved.timeline_for(@quest) else return
+  @plan = saved.attempt.plan_for(@quest)
 
-  // Another tab's Check brings a hint, but isn't a move.
-  if left == @bag and attempt.had_hint { @timeline.count_hint() }
-  if (left, attempt.had_hint) == (@bag, @timeline.had_hint) { return }
+  if (left.bag, left.own_packing()) == (@bag, @timeline.own_packing()) {
+    // Another tab's Check brings a hint, but isn't a move.
+    if left.had_hint { @timeline.count_hint() }
+    if left.had_hint == @timeline.had_hint { return }
+  }
 
-  @timeline = Timeline(left, had_hint: attempt.had_hint)
+  @timeline = left
   reset()
 }
 
@@ -142,7 +144,10 @@ fn current_attempt() -> Attempt {
   }
 }
 
-fn save() { saves.set_attempt(@quest.number, current_attempt()) }
+fn save() {
+  replaced = progress.replaced_in(@timeline)
+  saves.set_pack(@quest.number, SavedPack { attempt: current_attempt(), replaced })
+}
 
 // Returns the link if the browser won't copy it.
 pub fn share() -> Text? {

@@ -95,7 +95,7 @@ fn act(tab: BrowserTab, event: Event, links_sent: [Text], edit rng: random.Rng) 
     :other_pack => {
       tab.click("Packs")
       tab.click(css("a[href='?pack=7']"))
-      tab.click("Hint")
+      tab.click(if tab.is_enabled("Hint") { "Hint" } else { "Tip out" })
       tab.back()
     }
     :undo => tab.press("ctrl+z")
@@ -126,14 +126,14 @@ fn act(tab: BrowserTab, event: Event, links_sent: [Text], edit rng: random.Rng) 
 }
 
 test "whatever comes between a link and the next move, it's one Undo away in every tab" {
-  set_time_limit(240s)
+  set_time_limit(480s)
   tabs = [open_without_eggs(), open_tab("/?pack=2")]
   bags = [Quest(2).start, Quest(2).start.without(:eggs), Quest(2).deal.solution]
   codes = bags.map(bag => links.code_for(Attempt { pieces: bag.pieces, had_hint: false }))
   links_sent = codes.map(code => "/?pack=2&bag={code}") + [empty_link, ingot_link]
 
-  var rng = random.new(each(1, 2, 3)), own: List<Text>? = none, returns = 0
-  for _ in 0..30 {
+  var rng = random.new(1), own: List<Text>? = none, returns = 0
+  for _ in 0..100 {
     (tab, event) = (tabs[rng.below(2)], events[rng.below(events.size)])
     before = packing(tab)
     act(tab, event, links_sent, edit rng)
@@ -151,6 +151,6 @@ test "whatever comes between a link and the next move, it's one Undo away in eve
     }
   }
 
-  // The draws did reach an Undo from a link.
-  expect returns > 0
+  // The draws did reach several Undos from a link.
+  expect returns >= 3
 }

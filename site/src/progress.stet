@@ -5,12 +5,16 @@ import ./deals { Deal }
 import ./outcomes { Stars }
 import ./pieces { Piece }
 import ./quests { Number, Quest }
+import ./timelines { Timeline }
 
 // A pack as it was left. `plan` is the solution that hints were following, unless it's the
 // dealer's.
 pub data Attempt { pieces: List<Piece>, had_hint: Bool, plan: List<Piece> = [] }
 
-Attempt is Json { is_saved = true }
+// `replaced` is the player's own packing, while the bag is as a link left it.
+pub data SavedPack { attempt: Attempt, replaced: List<Piece>? = none }
+
+SavedPack is Json { is_saved = true }
 
 // Earlier versions of the page saved all the packs together, like this.
 pub data Progress {
@@ -45,6 +49,35 @@ pub proof fn is_resumed_exactly(quest: Quest, bag: Bag, had_hint: Bool) {
 
   spec attempt = Attempt { pieces: bag.pieces, had_hint }
   claim if attempt.bag_for(quest) returns resumed { resumed == bag }
+}
+
+pub fn replaced_in(timeline: Timeline) -> List<Piece>? {
+  own = timeline.own_packing()
+  if own == timeline.bag { none } else { own.pieces }
+}
+
+// The only step that's remembered is the one back from a link.
+pub fn SavedPack.timeline_for(self, quest: Quest) -> Timeline? {
+  left = try @attempt.bag_for(quest)
+  own = Attempt { ..@attempt, pieces: @replaced else left.pieces }.bag_for(quest) else left
+  var timeline = Timeline(own)
+  timeline.take_up(left, @attempt.had_hint)
+  timeline
+}
+
+// After a reload, or in another tab, the bag and its hint are the same, and so is the packing
+// that's one Undo away from a link's.
+pub proof fn keeps_own_packing(quest: Quest, timeline: Timeline, saved: SavedPack) {
+  require timeline.bag.room == quest.start.room and timeline.own_packing().room == quest.start.room
+  require every item in timeline.bag.items() { quest.deal.solution.has(item) }
+  require every item in timeline.own_packing().items() { quest.deal.solution.has(item) }
+  require saved.attempt.pieces == timeline.bag.pieces and saved.replaced == replaced_in(timeline)
+  claim if saved.timeline_for(quest) returns resumed {
+    resumed is some(it)
+      and it.bag.is_same_packing(timeline.bag)
+      and it.own_packing() == timeline.own_packing()
+      and it.had_hint == saved.attempt.had_hint
+  }
 }
 
 pub data BestStars { by_pack: Map<Int, Stars> }

@@ -4,7 +4,7 @@ import json
 import storage
 import widgets/toasts
 import ./outcomes { Stars }
-import ./progress { Attempt, BestStars, Progress }
+import ./progress { BestStars, Progress, SavedPack }
 import ./quests { Number }
 
 // This is never written. It stands in for whatever hasn't been saved since.
@@ -30,13 +30,12 @@ pub fn latest() -> Number {
 
 pub fn set_latest(number: Number) { write("latest", "{number}") }
 
-pub fn attempt(number: Number) -> Attempt? {
-  json.try_decode<Attempt>(read("pack/{number}") else "") else @earlier.value.attempts.get(number)
+pub fn pack(number: Number) -> SavedPack? {
+  json.try_decode<SavedPack>(read("pack/{number}") else "")
+    else SavedPack { attempt: try @earlier.value.attempts.get(number) }
 }
 
-pub fn set_attempt(number: Number, attempt: Attempt) {
-  write("pack/{number}", json.encode(attempt))
-}
+pub fn set_pack(number: Number, saved: SavedPack) { write("pack/{number}", json.encode(saved)) }
 
 pub fn award(number: Number, stars: Stars) {
   catch_up()

@@ -86,7 +86,7 @@ test "an empty bag can be shared, with a browser that was in another pack" {
   other.click("Redo")
   expect tally(other) == "0 of 5 packed"
   again = open_tab(link, browser: "other")
-  expect tally(again) == "0 of 5 packed" and again.is_disabled("Undo") and other.is_enabled("Undo")
+  expect tally(again) == "0 of 5 packed" and again.is_enabled("Undo") and other.is_enabled("Undo")
 }
 
 test "a link's news names what's overloaded" {
@@ -221,7 +221,7 @@ test "a link shows in another tab on that pack, and so does its Undo" {
   first = open_tab("/?pack=2")
   handle(first, :eggs, "backspace")
   second = open_tab(link_to(2, []))
-  expect tally(first) == "0 of 5 packed" and first.is_disabled("Undo")
+  expect tally(first) == "0 of 5 packed" and first.is_enabled("Undo")
   first.hide()
   first.show()
   second.click("Undo")

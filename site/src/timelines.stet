@@ -5,12 +5,41 @@ import ./bags { Bag }
 // A bag as it was left, and whether a hint counted then.
 data Step { bag: Bag, had_hint: Bool }
 
-pub type Timeline { pub readonly bag: Bag, pub readonly had_hint: Bool, history: History<Step> }
+// `own` is the player's own packing, from when a link replaces it until the next move.
+pub type Timeline {
+  pub readonly bag: Bag,
+  pub readonly had_hint: Bool,
+  history: History<Step>,
+  own: Bag? = none,
+}
   // There's room to remember a step, and the one before it.
   claim @history.max_steps >= 2
+  // All that time, the only step is between that packing and the link's.
+  claim if @own is some(own) {
+    is_one_step_from(own, @bag, @history) or has_stepped_back_to(own, @bag, @history)
+  }
+
+spec fn is_one_step_from(own: Bag, bag: Bag, history: History<Step>) -> Bool {
+  var after = history, step = Step { bag, had_hint: false }
+  _ = after.undo(edit step)
+  bag != own and step.bag == own and not history.can_redo() and not after.can_undo()
+}
+
+spec fn has_stepped_back_to(own: Bag, bag: Bag, history: History<Step>) -> Bool {
+  var after = history, step = Step { bag, had_hint: false }
+  _ = after.redo(edit step)
+  bag == own and step.bag != own and not history.can_undo() and not after.can_redo()
+}
 
 pub fn Timeline.new(take bag: Bag, had_hint: Bool = false) -> Timeline {
   Timeline { bag, had_hint, history: History<Step>.new() }
+}
+
+// The bag, unless that's as a link left it.
+pub fn Timeline.own_packing(self) -> Bag {
+  claim result == @bag or (@can_undo() and undone(self).bag == result)
+
+  @own else @bag
 }
 
 pub fn Timeline.can_undo(self) -> Bool { @history.can_undo() }
@@ -20,7 +49,9 @@ pub fn Timeline.can_redo(self) -> Bool { @history.can_redo() }
 pub fn Timeline.move_to(edit self, take bag: Bag) {
   claim @bag == bag and @had_hint == old @had_hint and not @can_redo()
   claim undone(self).step() == (old self).step()
+  claim @own_packing() == bag
 
+  @own = none
   @history.record(@step())
   @bag = bag
 }
@@ -31,25 +62,29 @@ pub fn Timeline.count_hint(edit self) { @had_hint = true }
 pub fn Timeline.take_up(edit self, take bag: Bag, had_hint: Bool) {
   claim @bag.is_same_packing(bag) and @had_hint == (had_hint or old @had_hint)
 
-  // The player's own packing is still there, or one Undo away.
+  // However many links there have been, the player's own packing is there, or one Undo away.
+  spec mine = (old self).own_packing()
+  claim @own_packing() == mine
   claim if bag.is_same_packing(old @bag) {
     @bag == old @bag and identical(@history, old @history)
+  } else if bag.is_same_packing(mine) {
+    @bag == mine and not @can_undo() and not @can_redo()
   } else {
-    @bag == bag and undone(self).bag == old @bag and not @can_redo()
+    @bag == bag and undone(self).bag == mine and not @can_redo()
   }
 
-  if not bag.is_same_packing(@bag) { @move_to(bag) }
   if had_hint { @count_hint() }
-}
+  if bag.is_same_packing(@bag) { return }
 
-// A second link doesn't put the player's own packing any further away.
-pub proof fn keeps_own_through_links(own: Bag, first: Bag, second: Bag) {
-  spec timeline = taken_up(taken_up(Timeline(own), first), second)
-  claim timeline.bag.is_same_packing(own) or undone(timeline).bag == own
+  own = @own_packing()
+  self = Timeline(own, had_hint: @had_hint)
+  if bag.is_same_packing(own) { return }
+  @move_to(bag)
+  @own = own
 }
 
 pub fn Timeline.start_over(edit self, take start: Bag) {
-  claim @bag == start and not @had_hint and not @can_redo()
+  claim @bag == start and @own_packing() == start and not @had_hint and not @can_redo()
 
   // One Undo brings back the packing and its hint, and the next goes on to the step before.
   claim undone(self).step() == (old self).step()
@@ -59,43 +94,34 @@ pub fn Timeline.start_over(edit self, take start: Bag) {
   @had_hint = false
 }
 
-// These two never clear a hint. They return false if there's no step to take.
+// These two bring back a step's hint, and never clear one. They return false if there's no step to
+// take.
 pub fn Timeline.undo(edit self) -> Bool {
   claim result == (old self).can_undo() and (result or @step() == (old self).step())
   claim if old @had_hint { @had_hint }
+  claim @own == old @own
 
   var step = @step()
   if not @history.undo(edit step) { return false }
-  @return_to(step)
+  (@bag, @had_hint) = (step.bag, @had_hint or step.had_hint)
   true
 }
 
 pub fn Timeline.redo(edit self) -> Bool {
   claim result == (old self).can_redo() and (result or @step() == (old self).step())
   claim if old @had_hint { @had_hint }
+  claim @own == old @own
 
   var step = @step()
   if not @history.redo(edit step) { return false }
-  @return_to(step)
+  (@bag, @had_hint) = (step.bag, @had_hint or step.had_hint)
   true
 }
 
 fn Timeline.step(self) -> Step { Step { bag: @bag, had_hint: @had_hint } }
 
-// A step brings back its hint, and never takes away one that counts now.
-fn Timeline.return_to(edit self, step: Step) {
-  @bag = step.bag
-  @had_hint = @had_hint or step.had_hint
-}
-
 spec fn undone(timeline: Timeline) -> Timeline {
   var after = timeline
   _ = after.undo()
-  after
-}
-
-spec fn taken_up(timeline: Timeline, bag: Bag) -> Timeline {
-  var after = timeline
-  after.take_up(bag, false)
   after
 }

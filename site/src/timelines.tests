@@ -12,8 +12,13 @@ data Visit { packing: Int, is_helped: Bool, cleared_hint: Bool = false }
 fn check_against_model(moves: [Move]) {
   var timeline = Timeline(packing(0))
   var visits: List<Visit> = [Visit { packing: 0, is_helped: false }], at = 0, counts_hint = false
+
+  // Whether a link has been opened since the last move, so that the first visit is the player's
+  // own.
+  var is_after_link = false
   for index, move in moves {
     var next: Visit? = none
+    if move is :pack | :hint | :start_over { is_after_link = false }
     match move {
       :pack => {
         timeline.move_to(packing(index + 1))
@@ -33,6 +38,10 @@ fn check_against_model(moves: [Move]) {
       :link | :hinted_link => {
         is_helped = move == :hinted_link
         timeline.take_up(packing(index + 1), is_helped)
+
+        // A link opens a new page, which has no other steps.
+        own = visits[if is_after_link { 0 } else { at }]
+        (visits, at, is_after_link) = ([own], 0, true)
         next = Visit { packing: index + 1, is_helped }
         if is_helped { counts_hint = true }
       }
@@ -56,6 +65,8 @@ fn check_against_model(moves: [Move]) {
 
     expect timeline.bag == packing(visits[at].packing) and timeline.had_hint == counts_hint
     expect (timeline.can_undo(), timeline.can_redo()) == (at > 0, at < visits.size - 1)
+
+    expect timeline.own_packing() == packing(visits[if is_after_link { 0 } else { at }].packing)
 
     // A packing that Check or Hint helped to make is never in line for three stars.
     expect timeline.had_hint or not visits[at].is_helped
