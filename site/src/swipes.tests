@@ -1,7 +1,9 @@
 // Swipes that are meant to scroll, and change nothing.
+import random { Rng }
 import test_tabs { BrowserTab, css, open_blank_tab }
 import ./hands { Point }
-import ./playing { drawn_at, in_hand, news, tally }
+import ./items { Item }
+import ./playing { drawn_at, handle, in_hand, news, packing, tally }
 
 with test_tabs
 
@@ -69,4 +71,113 @@ test "a finger that drags the gold from the pack to the scenery takes it out" {
   tab.finger_up()
   expect drawn_at(tab, :gold) is none and news(tab).starts_with("You take out the gold.")
   expect scrolled(tab) == 0.0
+}
+
+// The bag, the news, and the hand with its form, turn, contents and aim.
+fn situation(tab: BrowserTab) -> List<Text?> {
+  var seen: List<Text?> = [tab.screen(), in_hand(tab)]
+  for item in Item.all {
+    for (selector, name) in [
+      ("#pack .piece[data-item={item.name}]", "style"),
+      ("#card-{item.name} .art", "transform"),
+    ] {
+      if tab.is_visible(css(selector)) { seen.push(tab.attribute(css(selector), name)) }
+    }
+  }
+
+  seen
+}
+
+// Leaves Check's answer in the news of pack 3. Or leaves the boot in the hand, turned, with the
+// bottle in it, and aimed away from where it lies.
+fn prepare(tab: BrowserTab, is_holding: Bool) {
+  handle(tab, :bottle, "right enter")
+  handle(tab, :rope, "backspace")
+  tab.press_in("Check", "enter")
+  if is_holding { handle(tab, :boot, "r left") }
+  expect tab.is_visible("in the boot") and (in_hand(tab) == "Boot") == is_holding
+}
+
+// Half of these are in the sky just beside the pack, over a pocket.
+fn point_on_scenery(tab: BrowserTab, is_left: Bool, edit rng: Rng) -> Point {
+  (box, cells) = (tab.bounding_box(css("#pack")), tab.bounding_box(css("#pack .cells")))
+  cell = cells.width / 4.0
+  (gap, y) = if rng.below(2) == 0 {
+    (cell * 0.55, cells.y + cell * (0.2 + 1.2 * rng.float()))
+  } else {
+    (cell + rng.float() * (cells.x - box.x - cell - 2.0), cells.y + cells.height * rng.float())
+  }
+
+  at(if is_left { cells.x - gap } else { cells.x + cells.width + gap }, y)
+}
+
+fn scroll_to_top(tab: BrowserTab) {
+  tab.focus("Packs")
+  expect scrolled(tab) < 20.0
+}
+
+test "any swipe from the scenery scrolls as it would elsewhere, and changes nothing" {
+  set_time_limit(240s)
+  ((width, height), is_holding) = (each((740, 380), (390, 600), (1024, 400)), each(false, true))
+  tab = open_touch(3, width, height)
+  prepare(tab, is_holding)
+  before = situation(tab)
+  var rng = random.new(width)
+  for (x, y) in [(0, -60), (0, -10), (10, 0), (-12, 0), (0, 60), (150, 0), (-150, 20), (40, -90)] {
+    for is_left in [true, false] {
+      scroll_to_top(tab)
+      start = scrolled(tab)
+      swipe(tab, point_on_scenery(tab, is_left, edit rng), F64(x), F64(y))
+      expect situation(tab) == before
+      if y <= -60 { expect scrolled(tab) > start }
+    }
+  }
+}
+
+test "no mouse drag that stays on the scenery changes the bag, the hand or the news" {
+  set_time_limit(120s)
+  tab = open_blank_tab()
+  tab.visit("/?pack=3")
+  prepare(tab, each(false, true))
+
+  // A mouse that hovers there shows a held thing where it lies.
+  tab.hover(css(".brief h2"))
+  before = situation(tab)
+  var rng = random.new(1)
+  for i in 0..12 {
+    (from, by) =
+      (point_on_scenery(tab, i % 2 == 0, edit rng), point_on_scenery(tab, i % 2 == 0, edit rng))
+    tab.point_at(whole_page, from.x, from.y)
+    tab.pointer_down()
+    tab.point_at(whole_page, by.x, by.y)
+    tab.point_at(whole_page, if i % 2 == 0 { 5.0 } else { by.x + 60.0 }, by.y - 30.0)
+    tab.pointer_up()
+    expect situation(tab) == before
+  }
+}
+
+test "a tap on the scenery puts back what's held, or drops it if it's just beside the pack" {
+  tab = open_touch(2, 390, 750)
+  cells = tab.bounding_box(css("#pack .cells"))
+  tap(tab, middle(tab, gold))
+  tap(tab, at(20, cells.y + 20.0))
+  expect in_hand(tab) is none and tab.is_disabled("Undo")
+
+  tap(tab, middle(tab, gold))
+  tap(tab, at(cells.x + cells.width * 1.14, cells.y + 20.0))
+  expect news(tab).starts_with("You pack the gold.") and drawn_at(tab, :gold) == (2, 0)
+}
+
+test "a mouse that's dragged from the scenery onto the pack drops what's held, or takes it away" {
+  tab = open_blank_tab()
+  tab.visit("/?pack=2")
+  for is_away in [false, true] {
+    tab.click("Gold")
+    tab.point_at(css("#pack"), 5, 200)
+    tab.pointer_down()
+    tab.point_at(css("#pack svg"), 300, -50)
+    if is_away { tab.point_at(css("#pack"), 5, 100) }
+    tab.pointer_up()
+    expect drawn_at(tab, :gold) == (if is_away { none } else { (2, 0) })
+  }
 }
