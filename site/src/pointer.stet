@@ -1,5 +1,6 @@
 // Playing by mouse or finger. A piece can be dragged, or tapped to take it in hand and then placed
 // by a second tap.
+import browser
 import page
 import ./game
 import ./hands { Point }
@@ -15,6 +16,7 @@ data Press {
   is_placing: Bool,    // It began on the pack, with such a piece.
   has_met_pack: Bool,  // It began on the pack, or has been dragged over it.
   is_drag: Bool = false,
+  is_on_scenery: Bool = false,  // It began there and has stayed there, so it has changed nothing.
 }
 
 // Where a dragged piece's middle is in the window, and how large a cell is, in pixels.
@@ -42,12 +44,20 @@ pub fn press_pack(event: PointerEvent) {
   if game.hand?.aim is some(middle) { @grip = point.minus(middle) }
 }
 
+// A tap here is like one on the pack, but it may turn out to be a swipe.
+pub fn press_scenery(event: PointerEvent) {
+  if not begin(event, is_on_pack: true, was_held: game.hand is not none) { return }
+  if edit @press is some(press) { press.is_on_scenery = true }
+}
+
 pub fn move(event: PointerEvent) {
   hand = game.hand else return
   if edit @press is some(press) {
     if press.id != event.id { return }
     if in_pixels(event).minus(press.start).length() > drag_threshold { press.is_drag = true }
     if not press.is_drag { return }
+    if press.is_on_scenery and (can_scroll(event) or not is_on_backpack(event)) { return }
+    press.is_on_scenery = false
   } else if event.touch {
     return
   }
@@ -63,6 +73,11 @@ pub fn release(event: PointerEvent) {
   if ended.id != event.id { return }
   @press = none
   @drag = none
+  if ended.is_on_scenery {
+    if ended.is_drag { return }
+    aim(in_cells(event) else return)
+  }
+
   if not ended.is_drag and not ended.is_placing { return }
 
   // A stroke from a card that never got to the pack is only an unsteady tap.
@@ -82,10 +97,11 @@ pub fn release(event: PointerEvent) {
 
 // The browser has taken over the touch, perhaps to scroll the cards.
 pub fn cancel(event: PointerEvent) {
-  if @press?.id != event.id { return }
+  ended = @press else return
+  if ended.id != event.id { return }
   @press = none
   @drag = none
-  game.put_back()
+  if not ended.is_on_scenery { game.put_back() }
 }
 
 // A right click turns the piece in hand. A long touch sends the same event, and does nothing.
@@ -132,6 +148,13 @@ fn dragged_to(event: PointerEvent) -> Drag? {
     y: event.client_y - @grip.y * cell_size,
     cell_size,
   }
+}
+
+fn can_scroll(event: PointerEvent) -> Bool { event.touch or event.pen }
+
+fn is_on_backpack(event: PointerEvent) -> Bool {
+  document.element_from_point(event.client_x, event.client_y)?.closest("#pack .backpack")
+    is not none
 }
 
 fn in_pixels(event: PointerEvent) -> Point { Point { x: event.client_x, y: event.client_y } }

@@ -38,9 +38,10 @@ fn tap(tab: BrowserTab, point: Point) {
   tab.finger_up()
 }
 
+// It stops at the side of the screen.
 fn swipe(tab: BrowserTab, from: Point, x: F64, y: F64) {
   touch(tab, from)
-  slide(tab, at(from.x + x, from.y + y))
+  slide(tab, at((from.x + x).clamp(1.0, tab.bounding_box(whole_page).width - 1.0), from.y + y))
   tab.finger_up()
 }
 
@@ -112,7 +113,7 @@ fn point_on_scenery(tab: BrowserTab, is_left: Bool, edit rng: Rng) -> Point {
 }
 
 fn scroll_to_top(tab: BrowserTab) {
-  tab.focus("Packs")
+  for button in ["Share", "Packs"] { tab.focus(button) }
   expect scrolled(tab) < 20.0
 }
 
@@ -140,7 +141,7 @@ test "no mouse drag that stays on the scenery changes the bag, the hand or the n
   tab.visit("/?pack=3")
   prepare(tab, each(false, true))
 
-  // A mouse that hovers there shows a held thing where it lies.
+  // Hovering aims a held thing, so each look is with the mouse in the same place.
   tab.hover(css(".brief h2"))
   before = situation(tab)
   var rng = random.new(1)
@@ -152,6 +153,7 @@ test "no mouse drag that stays on the scenery changes the bag, the hand or the n
     tab.point_at(whole_page, by.x, by.y)
     tab.point_at(whole_page, if i % 2 == 0 { 5.0 } else { by.x + 60.0 }, by.y - 30.0)
     tab.pointer_up()
+    tab.hover(css(".brief h2"))
     expect situation(tab) == before
   }
 }

@@ -1,7 +1,7 @@
 .backpack { display: block; width: 100%; height: 100%; overflow: visible }
 
 .canvas { stroke: var(--ink); stroke-width: 5; stroke-linejoin: round }
-.shadow { fill: #0006; stroke: none }
+.shadow { fill: #0006; stroke: none; pointer-events: none }
 .cloth { fill: #a8844e }
 .leather { fill: #7d4526 }
 .strap { fill: #55301c }

@@ -5,8 +5,11 @@
   outline: none;
   user-select: none;
   -webkit-user-select: none;
-  touch-action: none;
 }
+
+/* Only what's drawn is the pack. A press beside it goes through to the scenery, which scrolls. */
+#pack :global(.backpack) { touch-action: none; pointer-events: none }
+#pack :global(:is(.canvas, .piece, .misfit)) { pointer-events: auto }
 
 #pack :global(.piece) { cursor: grab }
 #pack.holding, #pack.holding :global(.piece) { cursor: grabbing }
