@@ -183,3 +183,24 @@ test "a mouse that's dragged from the scenery onto the pack drops what's held, o
     expect drawn_at(tab, :gold) == (if is_away { none } else { (2, 0) })
   }
 }
+
+test "scrolling the cards keeps Check's answer" {
+  tab = open_touch(26, 390, 750)
+  tab.tap("Check")
+  first = middle(tab, "#card-crown")
+  swipe(tab, at(300, first.y), -200, 0)
+  expect middle(tab, "#card-crown").x < first.x - 100.0
+  expect news(tab) == "This can’t be finished as it lies. Take out the ingot and the eggs."
+}
+
+test "scrolling the cards keeps what's held, and a tap still picks a card" {
+  tab = open_touch(1, 390, 750)
+  tap(tab, middle(tab, "#pack .piece[data-item=blanket]"))
+  tab.tap("rolled")
+  crown = middle(tab, "#card-crown")
+  swipe(tab, crown, -60, 0)
+  expect middle(tab, "#card-crown").x < crown.x
+  expect in_hand(tab) == "Blanket" and tab.attribute("rolled", "aria-pressed") == "true"
+  tab.tap("Crown")
+  expect in_hand(tab) == "Crown"
+}
