@@ -3,7 +3,10 @@ import random { Rng }
 import test_tabs { BrowserTab, css, open_blank_tab }
 import ./hands { Point }
 import ./items { Item }
+import ./links
 import ./playing { drawn_at, handle, in_hand, news, packing, tally }
+import ./progress { Attempt }
+import ./quests { Quest }
 
 with test_tabs
 
@@ -203,4 +206,70 @@ test "scrolling the cards keeps what's held, and a tap still picks a card" {
   expect in_hand(tab) == "Blanket" and tab.attribute("rolled", "aria-pressed") == "true"
   tab.tap("Crown")
   expect in_hand(tab) == "Crown"
+}
+
+// The cards scroll sideways up to 896 pixels wide, and upward from there.
+const sizes = [(390, 800), (896, 800), (897, 520), (1200, 480)]
+
+fn along_cards(width: Int, from: Point, along: F64, across: F64) -> Point {
+  if width <= 896 {
+    at(from.x + along, from.y + across)
+  } else {
+    at(from.x + across, from.y + along)
+  }
+}
+
+// The middles of the cards that are well inside their list.
+fn cards_in_view(tab: BrowserTab) -> List<Point> {
+  list = tab.bounding_box(css(".belongings"))
+  tab.bounding_boxes(css(".belonging"))
+    .map(it => at(it.x + it.width / 2.0, it.y + it.height / 2.0))
+    .filter(
+      it => list.x + 70.0 < it.x < list.x + list.width - 70.0
+        and list.y + 10.0 < it.y < list.y + list.height - 10.0
+    )
+}
+
+test "however the cards are scrolled, nothing else changes, even for a moment" {
+  set_time_limit(240s)
+  ((width, height), is_holding) = (each(sizes), each(false, true))
+  tab = open_touch(26, width, height)
+  bag = Quest(26).start.stuffing(:ingot, :pot) else panic("the pot is packed, and empty")
+  tab.visit("/?pack=26&bag={links.code_for(Attempt { pieces: bag.pieces, had_hint: false })}")
+  tab.tap("Check")
+  if is_holding { handle(tab, :pot, "r up left") }
+  before = situation(tab)
+
+  var rng = random.new(width), scrolls = 0
+  for i in 0..8 {
+    (from, way) =
+      (rng.choice(cards_in_view(tab)) else panic("some show"), if i % 2 == 0 { -1.0 } else { 1.0 })
+    crown = middle(tab, "#card-crown")
+    touch(tab, from)
+
+    // A finger wobbles before the browser decides, and then goes on at a slant.
+    slide(tab, along_cards(width, from, way * F64(rng.below(8)), F64(rng.between(-9, 9))))
+    expect situation(tab) == before
+    slide(tab, along_cards(width, from, way * 65.0, F64(rng.between(-30, 30))))
+    tab.finger_up()
+    expect situation(tab) == before
+    if middle(tab, "#card-crown") != crown { scrolls += 1 }
+  }
+
+  expect scrolls >= 4
+}
+
+test "a swipe across the cards lifts one, and a drag to the pack packs it" {
+  set_time_limit(120s)
+  (width, height) = each(sizes)
+  tab = open_touch(26, width, height)
+  tab.tap("Tip out")
+  tab.tap("Pot")
+  crown = middle(tab, "#card-crown")
+  touch(tab, crown)
+  slide(tab, along_cards(width, crown, 10, -40))
+  expect in_hand(tab) == "Crown" and tab.count(css(".dragged")) == 1
+  slide(tab, middle(tab, "#pack .cells"))
+  tab.finger_up()
+  expect news(tab) == "You pack the crown." and in_hand(tab) is none
 }
