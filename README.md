@@ -40,6 +40,7 @@ Decided here:
 - A thing of two cells has just two forms, upright and lying. Pieces can't be mirrored.
 - A drag from a card counts as a tap, unless it reaches the pack.
 - **A swipe that scrolls never changes the bag, the hand or the news.** One that begins on the scenery, clear of the drawn backpack, scrolls the page. A mouse drag from there does nothing until it reaches the backpack. A tap there puts back what's held, or drops it if the tap is just beside the pack.
+- A swipe along the cards only scrolls them, and what's held keeps its form, turn, contents and aim. So a finger or a pen picks a card only when it lets go, or has moved across the way that the cards scroll, which on a phone is upward.
 - A drop with no room never changes the bag, or the steps to undo. A thing that was already in the hand when the press began stays there, with its form, turn and contents, after a click, a tap or a slide that ends over the pack. Put back, Escape or picking another card lets go of it. A drag that itself picked the thing up puts it back, and dragging a thing away takes it out.
 - After a thing is packed or taken out, the news names whatever else has left the bag, and whatever is overloaded.
 - Start over is one step of Undo, even if the bag was already as it was found. The earlier steps are kept behind it, and nothing is left to redo.

@@ -9,6 +9,12 @@ import ./items { Item }
 // A press becomes a drag once it has moved this many pixels.
 const drag_threshold = 7.0
 
+// A browser knows by this many pixels whether a finger is scrolling.
+const scroll_threshold = 20.0
+
+// Where a press began, if it might be a swipe. It changes nothing until it turns out not to be.
+type Undecided = scenery | card(Item)
+
 data Press {
   id: Int,
   start: Point,
@@ -16,7 +22,7 @@ data Press {
   is_placing: Bool,    // It began on the pack, with such a piece.
   has_met_pack: Bool,  // It began on the pack, or has been dragged over it.
   is_drag: Bool = false,
-  is_on_scenery: Bool = false,  // It began there and has stayed there, so it has changed nothing.
+  undecided: Undecided? = none,
 }
 
 // Where a dragged piece's middle is in the window, and how large a cell is, in pixels.
@@ -32,7 +38,7 @@ var grip = middle_grip
 
 pub fn press_card(item: Item, event: PointerEvent) {
   if not begin(event, is_on_pack: false, was_held: game.held == item) { return }
-  game.pick_up(item)
+  if can_scroll(event) { wait_and_see(:card(item)) } else { game.pick_up(item) }
 }
 
 pub fn press_pack(event: PointerEvent) {
@@ -47,20 +53,17 @@ pub fn press_pack(event: PointerEvent) {
 // A tap here is like one on the pack, but it may turn out to be a swipe.
 pub fn press_scenery(event: PointerEvent) {
   if not begin(event, is_on_pack: true, was_held: game.hand is not none) { return }
-  if edit @press is some(press) { press.is_on_scenery = true }
+  wait_and_see(:scenery)
 }
 
 pub fn move(event: PointerEvent) {
-  hand = game.hand else return
-  if edit @press is some(press) {
-    if press.id != event.id { return }
-    if in_pixels(event).minus(press.start).length() > drag_threshold { press.is_drag = true }
-    if not press.is_drag { return }
-    if press.is_on_scenery and (can_scroll(event) or not is_on_backpack(event)) { return }
-    press.is_on_scenery = false
+  if @press is some(press) {
+    if press.id != event.id or not drags(press, event) { return }
   } else if event.touch {
     return
   }
+
+  hand = game.hand else return
 
   // A turn or a new form may have left the grip outside the piece.
   @grip = @grip.kept_within(hand.piece.shape())
@@ -73,7 +76,8 @@ pub fn release(event: PointerEvent) {
   if ended.id != event.id { return }
   @press = none
   @drag = none
-  if ended.is_on_scenery {
+  if ended.undecided is some(:card(item)) { lift(item) }
+  if ended.undecided is some(:scenery) {
     if ended.is_drag { return }
     aim(in_cells(event) else return)
   }
@@ -101,12 +105,12 @@ pub fn cancel(event: PointerEvent) {
   if ended.id != event.id { return }
   @press = none
   @drag = none
-  if not ended.is_on_scenery { game.put_back() }
+  if ended.undecided is none { game.put_back() }
 }
 
 // A right click turns the piece in hand. A long touch sends the same event, and does nothing.
 pub fn context_menu(event: PointerEvent) {
-  if game.hand is none { return }
+  if game.hand is none and @press?.undecided is not some(:card(_)) { return }
   event.prevent_default()
   if not event.touch { game.turn() }
 }
@@ -126,6 +130,39 @@ fn begin(event: PointerEvent, is_on_pack: Bool, was_held: Bool) -> Bool {
   // A pointer that hovers has been showing where the piece would land, so it keeps its grip.
   if event.touch or not is_placing { @grip = middle_grip }
   true
+}
+
+fn wait_and_see(origin: Undecided) {
+  if edit @press is some(press) { press.undecided = origin }
+}
+
+// Whether the press has become a drag, which the browser won't take over.
+fn drags(press: Press, event: PointerEvent) -> Bool {
+  moved = in_pixels(event).minus(press.start)
+  is_drag = press.is_drag or moved.length() > drag_threshold
+  takes_hold = is_drag and match press.undecided {
+    none => true
+    some(:scenery) => not can_scroll(event) and is_on_backpack(event)
+
+    // The move that starts a scroll is heard too, so one jump to the pack doesn't count.
+    some(:card(_)) => is_across_cards(moved) or (press.is_drag and is_on_backpack(event))
+  }
+
+  if takes_hold and press.undecided is some(:card(item)) { lift(item) }
+  @press = Press { ..press, is_drag, undecided: if takes_hold { none } else { press.undecided } }
+  takes_hold
+}
+
+// The width is the one in belongings.css, up to which the cards scroll sideways.
+fn is_across_cards(moved: Point) -> Bool {
+  (x, y) = (moved.x.abs(), moved.y.abs())
+  (across, along) = if Window.matches_media("(max-width: 56rem)") { (y, x) } else { (x, y) }
+  across > max(along, scroll_threshold)
+}
+
+// Back may have opened another pack since the card was pressed.
+fn lift(item: Item) {
+  if game.quest.deal.solution.has(item) { game.pick_up(item) }
 }
 
 fn aim(point: Point) {

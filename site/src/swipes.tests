@@ -273,3 +273,14 @@ test "a swipe across the cards lifts one, and a drag to the pack packs it" {
   tab.finger_up()
   expect news(tab) == "You pack the crown." and in_hand(tab) is none
 }
+
+test "the wheel only scrolls the cards too" {
+  tab = open_blank_tab()
+  tab.resize(1200, 480)
+  tab.visit("/?pack=26")
+  tab.hover("Mail shirt")
+  handle(tab, :pot, "r up left")
+  (before, crown) = (situation(tab), middle(tab, "#card-crown"))
+  tab.scroll_by("Mail shirt", 0, 100)
+  expect middle(tab, "#card-crown") != crown and situation(tab) == before
+}

@@ -57,7 +57,8 @@ strong { margin-top: 0.25rem; font-family: var(--font-heading); font-size: 1rem 
 .packed .place { background: #4c7343; color: white }
 .overloaded .place { background: #c8281e; color: white }
 
-/* On a phone the cards are one row. A sideways swipe scrolls it, and an upward one lifts a card. */
+/* On a phone the cards are one row. A sideways swipe scrolls it, and an upward one lifts a card.
+   pointer.stet has this width too. */
 @media (max-width: 56rem) {
   .belongings { grid: none / auto-flow 7.6rem }
   li:has(.packed) { order: 1 }
