@@ -209,6 +209,16 @@ test "dragging a marked thing away leaves the others marked, but moving one clea
   expect news(tab).starts_with("You pack the gold.") and marked(tab) == []
 }
 
+test "a Check that's too early leaves the marks alone" {
+  set_time_limit(120s)
+  tab = open_tab("/?pack=488&bag=00020004300084410091c2245b")
+  tab.click("Check")
+  expect marked(tab) == [:crown, :cheese]
+  handle(tab, :crown, "backspace")
+  expect press(tab, "Check") == "It’s too early to tell." and marked(tab) == [:cheese]
+  expect press(tab, "Hint") == "You take out the cheese."
+}
+
 fn open_with_full_pot(number: Int, inside: Item) -> BrowserTab {
   bag = Quest(number).start.stuffing(inside, :pot) else panic("the pot is packed, and empty")
   open_with(number, bag.pieces)
