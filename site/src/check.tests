@@ -1,4 +1,5 @@
 // Check and Hint, as a player meets them.
+import random
 import test_tabs { BrowserTab, css, open_tab }
 import ./fixtures { piece }
 import ./items { Item }
@@ -217,6 +218,46 @@ test "a Check that's too early leaves the marks alone" {
   handle(tab, :crown, "backspace")
   expect press(tab, "Check") == "It’s too early to tell." and marked(tab) == [:cheese]
   expect press(tab, "Hint") == "You take out the cheese."
+}
+
+// All that a player can do without changing the bag.
+type Pause = check | share | walk | hold | empty_redo | packs | other_tab | sleep
+
+test "until the bag changes, the marks stay through anything but a new answer from Check" {
+  set_time_limit(240s)
+  (link, first) = each(
+    ("/?pack=488&bag=00020004300084410091c2245b", Item.crown),
+    ("/?pack=74&bag=0003009c54001e40008643004039ac2e", Item.rope),
+  )
+  tab = open_tab(link)
+  tab.click("Check")
+  handle(tab, first, "backspace")
+  (left, before) = (marked(tab), packing(tab))
+  expect not left.is_empty()
+
+  var rng = random.new(Int(first)), pauses = Pause.all[..] + Pause.all
+  rng.shuffle(edit pauses)
+  for pause in pauses {
+    match pause {
+      :check => expect press(tab, "Check") == "It’s too early to tell."
+      :share => tab.click("Share")
+      :walk => {
+        _ = walk_home(tab)
+        tab.click("Back to the pack")
+      }
+      :hold => handle(tab, left[0], "r up escape")
+      :empty_redo => tab.press("ctrl+shift+z")
+      :packs => for button in ["Packs", "Close"] { tab.click(button) }
+      :other_tab =>
+        open_tab(if rng.below(2) == 0 { tab.address() } else { "/?pack=2" }).click("Check")
+      :sleep => {
+        tab.hide()
+        tab.show()
+      }
+    }
+
+    expect packing(tab) == before and marked(tab) == left
+  }
 }
 
 fn open_with_full_pot(number: Int, inside: Item) -> BrowserTab {
