@@ -55,7 +55,7 @@ Check and Hint:
 - A packing can be finished if the things on the ground can all be added, in any forms and turns, so that everything comes home intact, without moving or reshaping anything that's packed. Things may go under overhangs, and into empty hollows. So an overloaded packing may still be finished, if a new support would share the load.
 - Check says that the packing can be finished, that it can't, or that it's too early to tell. It never says that one can be finished when it can't, or that it can't when it can.
 - **The page always knows when five things or fewer are on the ground, when the bag is empty, and straight after a hint,** even after a reload or in another tab. Otherwise it searches for a fixed amount of work, the same on every device, and only then may say that it's too early.
-- If the packing can't be finished, Check names just what Hint would take out, in the cards' order. Those things are marked in the pack and on their cards until the bag next changes, or the pack is started over. The one exception is when the player takes out a marked thing: then the others that are still packed stay marked. Like the news, the marks belong to one tab, and don't survive a reload.
+- If the packing can't be finished, Check names just what Hint would take out, in the cards' order. Those things are marked in the pack and on their cards until the bag next changes, or the pack is started over. The one exception is when the player takes out a marked thing: then the others that are still packed stay marked. A later Check replaces the marks, unless it's too early to tell. Like the news, the marks belong to one tab, and don't survive a reload.
 - Check isn't a move, and changes neither the bag nor the steps to undo and redo, in this tab or another. It counts as a hint, unless it was too early to tell. A packing that Check or Hint helped to make never earns three stars, until the pack is started over.
 - If the page knows that the packing can be finished, Hint adds exactly one thing from the ground, perhaps by stuffing it. Nothing else moves, and the packing can still be finished.
 - Otherwise Hint only takes things out, so that what's left, once it has fallen, can be finished. It takes out the fewest that will do. Contents count as things: they can leave alone, and they go with their holder. If even the fewest would leave more than five on the ground, it takes out as few as it can find. That's the whole bag only if it finds no way to keep anything. The news names them all, and then any overload.

@@ -242,10 +242,9 @@ pub fn check() {
   put_back()
   verdict = hints.judge(@bag, @plan)
   @news = words.judged(verdict)
-  @marked = if verdict is :stuck(clearing) { clearing.leaving } else { [] }
-  @plan = match verdict {
-    :finishable(found) => found
-    :stuck(clearing) => clearing.plan
+  (@plan, @marked) = match verdict {
+    :finishable(found) => (found, [])
+    :stuck(clearing) => (clearing.plan, clearing.leaving)
     :too_early => return
   }
 
