@@ -44,16 +44,13 @@ pub fn press_card(item: Item, event: PointerEvent) {
 pub fn press_pack(event: PointerEvent) {
   point = in_cells(event) else return
   if not begin(event, is_on_pack: true, was_held: game.hand is not none) { return }
+
+  // A press that misses the drawn backpack lands on the box around it.
+  if event.target_is_self { return wait_and_see(:scenery) }
   if game.hand is not none { return aim(point) }
 
   game.pick_up(game.bag.item_at(point.cell()) else return)
   if game.hand?.aim is some(middle) { @grip = point.minus(middle) }
-}
-
-// A tap here is like one on the pack, but it may turn out to be a swipe.
-pub fn press_scenery(event: PointerEvent) {
-  if not begin(event, is_on_pack: true, was_held: game.hand is not none) { return }
-  wait_and_see(:scenery)
 }
 
 pub fn move(event: PointerEvent) {
@@ -99,7 +96,7 @@ pub fn release(event: PointerEvent) {
   game.put_back()
 }
 
-// The browser has taken over the touch, perhaps to scroll the cards.
+// The browser has taken over the touch, to scroll or because it was interrupted.
 pub fn cancel(event: PointerEvent) {
   ended = @press else return
   if ended.id != event.id { return }

@@ -17,7 +17,7 @@ pub view Stage() {
       tabindex="-1"
       role="application"
       aria-label="The pack. The arrow keys move what you hold, and Enter drops it."
-      on.pointerdown={if event.target_is_self { pointer.press_scenery(event) } else { pointer.press_pack(event) }}
+      on.pointerdown={pointer.press_pack(event)}
       on.pointermove={}
       on.keydown.enter.prevent={keys.let_go()}
       on.keydown.space.prevent={keys.let_go()}
