@@ -92,7 +92,7 @@ The proofs are about the game's rules, and not the page around them. It's only t
 - **Undo.** A move or Start over leaves nothing to redo, and one Undo brings back the packing that it replaced. Start over clears the hint. Undoing it brings the hint back, and a second Undo goes on to the step before. Undo, Redo and moves never clear a hint. It's only tested that Redo brings back what was undone, and that no run of these leads to three stars for a packing that Check or Hint helped to make. Those tests try every run of seven steps, and random longer ones, against a plain model.
 - **Saving.** A packing is rebuilt exactly from its saved pieces, and saved pieces never bring in a thing that wasn't dealt.
 - **Links.** A link's code, which is the part after `&bag=`, gives back exactly the packing that was shared, and whether a hint counted. A code that's cut short is refused, and no code brings in a thing that wasn't dealt. The proof leaves out a bag in which a thing of two cells is turned some way other than its two forms, and a link to such a bag is called damaged. A player can't turn one so, but a hint can after a forged link (REVIEWS.md).
-- **Opening a link.** If its packing is the one in the bag, the bag and the steps to undo stay as they are. Through any run of links, Undo and Redo, the player's own packing is the same one, and is either in the bag or one Undo away. After a move or Start over, the new bag is the player's own. A link's hint counts, and so does one that the browser had, and a link brings no other. What's made for saving gives back the same packing, the same hint and the same packing of the player's own. Its trip through the browser's storage is only tested.
+- **Opening a link.** If its packing is the one in the bag, the bag and the steps to undo stay as they are. Once a link has replaced the player's own packing, that packing is in the bag or one Undo away, through any run of further links, Undo and Redo. After a move or Start over, the new bag is the player's own. A link's hint counts, and so does one that the browser had, and a link brings no other. The record that's saved gives back both packings and the hint. That the page fills it in, stores it and reads it back is only tested, by 100 random events in two tabs.
 
 **A solution is checked on every deal.** The dealer searches at random, and it's proved that every deal comes with a packing of all its things, crown included, that crushes nothing and earns three stars. That the dealer's search ends is only tested, for all 500 packs, and so is that each solution can be built by a player's drops.
 
@@ -105,6 +105,10 @@ The proofs are about the game's rules, and not the page around them. It's only t
 **Two seconds** was measured by hand. In Chromium on a desktop machine, the hardest opening bags took about 0.1 seconds, and the hardest bags that were found took under 0.5. The page does nothing else meanwhile, so the bag can't change under an answer. No phone has been timed.
 
 **A link adds at most 250 characters.** That's tested for all 500 packs, with everything packed and a hint's solution too. It's also only tested that a mistyped character in the code or a thing in the air is refused, that edited links don't stop the page, and that a run of hints goes on through a link. The code has a checksum but no secret, so someone who knows the format can forge one without its hint. The checksum leaves out the pack's number, so a wrong number is only noticed if the packing isn't one of that pack's.
+
+**One pack never costs another anything.** Each thing that's saved is tried in a tab whose saves are held back, and then land on top of another pack's. Two tabs that move in the *same* pack within a few milliseconds can still lose one of the moves, since a browser has no lock on its storage.
+
+**A swipe that scrolls changes nothing.** That's tested with random swipes on the scenery and the cards, at seven sizes, with Chromium's emulated touch. No real phone or pen has been tried.
 
 **The crown won't fit at first.** That's tested in all 500 opening bags, for every form, turn and place.
 
