@@ -1,6 +1,6 @@
 import random
 import test_tabs { BrowserTab, css, open_tab }
-import ./playing { card, drawn_at, handle, in_hand, news }
+import ./playing { card, drawn_at, handle, in_hand, news, walk_home }
 
 with test_tabs
 
@@ -26,6 +26,16 @@ test "an undo empties the hand, so that a boot can't bring back a bottle that ha
   handle(tab, :boot, "ctrl+z")
   handle(tab, :boot, "enter")
   expect card(tab, :boot) == "weighs 2 · bears 8, packed"
+}
+
+test "a thing on the ground keeps the form that it was given, until the pack is started over" {
+  tab = open_tab("/?pack=1")
+  for label in ["Crown", "unhinged", "Put back", "Tip out", "Undo", "Crown"] { tab.click(label) }
+  expect tab.attribute("unhinged", "aria-pressed") == "true"
+  tab.click("Put back")
+  _ = walk_home(tab)
+  for label in ["Start over", "Crown"] { tab.click(label) }
+  expect tab.attribute("whole", "aria-pressed") == "true"
 }
 
 test "hints clear the way, say what they did, and stop when the pack is solved" {

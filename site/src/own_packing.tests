@@ -2,7 +2,7 @@
 import random
 import test_tabs { BrowserTab, css, open_tab }
 import ./links
-import ./playing { handle, packing, solve_first_pack, tally, walk_home }
+import ./playing { handle, news, packing, solve_first_pack, tally, walk_home }
 import ./progress { Attempt }
 import ./quests { Quest }
 
@@ -47,6 +47,29 @@ test "it outlasts two links in another tab" {
   expect tally(first) == "1 of 5 packed" and first.is_enabled("Undo")
   first.click("Undo")
   expect packing(first) == own and first.is_disabled("Undo")
+}
+
+test "it outlasts a damaged link" {
+  set_time_limit(120s)
+  tab = open_without_eggs()
+  tab.visit(ingot_link)
+  tab.visit("/?pack=2&bag=zz")
+  expect news(tab) == "That link is damaged." and tally(tab) == "1 of 5 packed"
+  tab.click("Undo")
+  expect tally(tab) == "3 of 5 packed"
+}
+
+test "a hint ends it, even if that's undone" {
+  set_time_limit(120s)
+  tab = open_without_eggs()
+  tab.visit(empty_link)
+  for label in ["Hint", "Undo"] { tab.click(label) }
+  expect tally(tab) == "0 of 5 packed"
+  tab.click("Undo")
+  expect tally(tab) == "3 of 5 packed"
+  tab.click("Redo")
+  tab.reload()
+  expect tally(tab) == "0 of 5 packed" and tab.is_disabled("Undo")
 }
 
 test "a move ends it" {

@@ -4,7 +4,7 @@ import ./fixtures { bag_of, piece }
 import ./hints
 import ./items { Item }
 import ./playing {
-  all_saved, drawn_at, handle, open_with, packing, solve_first_pack, tally, walk_home,
+  all_saved, drawn_at, handle, news, open_with, packing, solve_first_pack, tally, walk_home,
 }
 
 test "a saved bag is refused if it overlaps, repeats an item, or has what wasn't dealt" {
@@ -25,6 +25,49 @@ test "a later visit goes on with the same pack, as it was left" with test_tabs {
   tab.click("Undo")
   tab.visit("/")
   expect tab.address() == "/?pack=3" and tab.is_visible("in the boot")
+}
+
+// Players' browsers hold these names and texts, so they can't change.
+test "what has been saved keeps its meaning" with test_tabs {
+  tab = open_blank_tab()
+  tab.store(:local, "latest", "2")
+  tab.store(:local, "stars/1", "3")
+  tab.store(
+    :local,
+    "pack/2",
+    `{"attempt":{"pieces":[],"had_hint":false,"plan":[]},"replaced":[{"form":"ingot_upright","turns":0,"at":{"x":3,"y":2}}]}`,
+  )
+  tab.visit("/")
+  expect tab.address() == "/?pack=2" and tally(tab) == "0 of 5 packed"
+  expect tab.texts(css(".total")) == ["3 stars"]
+  tab.click("Undo")
+  expect tally(tab) == "1 of 5 packed" and drawn_at(tab, :ingot) == (3, 2)
+  tab.click("Ingot")
+  expect tab.attribute("upright", "aria-pressed") == "true"
+}
+
+test "a pack is saved in the same words as ever" with test_tabs {
+  tab = open_tab("/?pack=2")
+  tab.click("Tip out")
+  empty = `"attempt":{"pieces":[],"had_hint":false,"plan":[]}`
+  expect tab.stored(:local, "pack/2") == "\{{empty}}"
+
+  handle(tab, :ingot, "enter")
+  tab.visit("/?pack=2&bag=000000ff41d912")
+  ingot = `{"form":"ingot_lying","turns":0,"at":{"x":0,"y":3}}`
+  expect tab.stored(:local, "pack/2") == "\{{empty},\"replaced\":[{ingot}]}"
+  expect tab.stored_keys(:local).sorted() == ["latest", "pack/2"]
+}
+
+test "a worse walk leaves the best stars, through a reload" with test_tabs {
+  tab = open_tab("/?pack=1")
+  solve_first_pack(tab)
+  expect walk_home(tab) == "Everything is home: 3 of 3 stars"
+  tab.click("Start over")
+  expect walk_home(tab) == "Home, without the crown: 0 of 3 stars"
+  tab.reload()
+  tab.click("Packs")
+  expect tab.name_of(css("a[href='?pack=1'] .rating")) == "3 of 3 stars"
 }
 
 test "a reload doesn't forget a hint" with test_tabs {
@@ -262,4 +305,10 @@ test "nonsense in the address or in storage leads to the first pack" with test_t
   for name in ["progress", "latest", "pack/1", "stars/1"] { tab.store(:local, name, "[nonsense") }
   tab.visit("/?pack={each("0", "501", "crown")}")
   expect tab.address() == "/?pack=1" and tab.texts(css(".tally")) == ["3 of 4 packed"]
+}
+
+test "a plain address that names no pack opens the latest, with no news" with test_tabs {
+  tab = open_tab("/?pack=7")
+  tab.visit("/?pack=12.")
+  expect tab.address() == "/?pack=7" and news(tab) == ""
 }

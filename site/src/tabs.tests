@@ -110,3 +110,27 @@ test "whatever is done in one pack, and however late it's saved, another pack lo
   expect tab.is_enabled("Undo") and tab.is_enabled("Redo")
   expect kept(tab, 1) == first and kept(tab, 2) == kept(other.tab, 2)
 }
+
+test "a move in another tab ends this one's walk, and Check doesn't" {
+  set_time_limit(120s)
+  (first, second) = (open_tab("/?pack=1"), open_tab("/?pack=1"))
+  _ = walk_home(first)
+  second.click("Check")
+  expect first.is_visible("Back to the pack")
+  second.click("Tip out")
+  expect not first.is_visible("Back to the pack")
+  expect tally(first) == "0 of 4 packed" and first.is_disabled("Undo")
+}
+
+test "Start over in another tab clears this one's hint, though the bag stays as it was" {
+  set_time_limit(120s)
+  (first, second) = (open_tab("/?pack=1"), open_tab("/?pack=1"))
+  first.click("Check")
+  first.click("Crown")
+  expect first.is_visible("take out")
+  _ = walk_home(second)
+  second.click("Start over")
+  expect in_hand(first) is none and not first.is_visible("take out")
+  solve_first_pack(first)
+  expect walk_home(first) == "Everything is home: 3 of 3 stars"
+}

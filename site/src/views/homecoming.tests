@@ -1,5 +1,5 @@
 import test_tabs { css, open_tab, wait }
-import ../playing { drawn_at, handle, solve_first_pack, walk_home }
+import ../playing { drawn_at, handle, solve_first_pack, tally, walk_home }
 
 with test_tabs
 
@@ -110,4 +110,12 @@ test "what's only previewed isn't carried home, and the pack can't be changed on
   expect walk_home(tab) == "Home, without the crown: 0 of 3 stars"
   tab.press("ctrl+z")
   expect tab.count(css(".fate", text: "Left behind")) == 4
+}
+
+test "the pack after the last is the first" {
+  set_time_limit(120s)
+  tab = open_tab("/?pack=500")
+  _ = walk_home(tab)
+  tab.click("Next pack")
+  expect tab.address() == "/?pack=1" and tally(tab) == "3 of 4 packed"
 }

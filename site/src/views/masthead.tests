@@ -1,4 +1,5 @@
 import test_tabs { css, open_blank_tab, open_tab }
+import ../playing { drawn_at, in_hand, packing }
 
 with test_tabs
 
@@ -44,4 +45,14 @@ test "the help lists the keys, and Escape closes it" {
   expect tab.is_visible("Change its form")
   tab.press("escape")
   expect not tab.is_visible("Change its form")
+}
+
+test "opening Packs or How to play puts back what's held" {
+  tab = open_tab("/?pack=1")
+  as_found = packing(tab)
+  for label in ["Blanket", "rolled", each("Packs", "How to play"), "Close"] { tab.click(label) }
+  expect in_hand(tab) is none and tab.is_disabled("Undo")
+  expect drawn_at(tab, :blanket) == (1, 1) and packing(tab) == as_found
+  tab.click("Blanket")
+  expect tab.attribute("folded", "aria-pressed") == "true"
 }
