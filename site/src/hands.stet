@@ -14,7 +14,7 @@ pub fn Point.cell(self) -> Cell { Cell { x: whole(@x), y: whole(@y) } }
 
 pub fn Point.minus(self, other: Point) -> Point { Point { x: @x - other.x, y: @y - other.y } }
 
-pub fn Point.length(self) -> F64 { (@x * @x + @y * @y).sqrt() }
+fn Point.length(self) -> F64 { (@x * @x + @y * @y).sqrt() }
 
 // The nearest point in the shape's box, where both points are measured from its middle.
 pub fn Point.kept_within(self, shape: Shape) -> Point {

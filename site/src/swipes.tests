@@ -1,10 +1,10 @@
 // Swipes that are meant to scroll, and change nothing.
 import random { Rng }
 import test_tabs { BrowserTab, css, open_blank_tab }
-import ./hands { Point }
 import ./items { Item }
 import ./links
 import ./playing { drawn_at, handle, in_hand, news, packing, tally }
+import ./pointer { Pixels }
 import ./progress { Attempt }
 import ./quests { Quest }
 
@@ -20,29 +20,29 @@ fn open_touch(number: Int, width: Int, height: Int) -> BrowserTab {
   tab
 }
 
-// Points are in pixels from the window's top left corner, so that no step scrolls to its target.
-fn at(x: F64, y: F64) -> Point { Point { x, y } }
+// Points are measured from the window's top left corner, so that no step scrolls to its target.
+fn at(x: F64, y: F64) -> Pixels { Pixels { x, y } }
 
-fn middle(tab: BrowserTab, selector: Str) -> Point {
+fn middle(tab: BrowserTab, selector: Str) -> Pixels {
   box = tab.bounding_box(css(selector))
   at(box.x + box.width / 2.0, box.y + box.height / 2.0)
 }
 
 fn scrolled(tab: BrowserTab) -> F64 { -tab.bounding_box(whole_page).y }
 
-fn touch(tab: BrowserTab, point: Point) {
+fn touch(tab: BrowserTab, point: Pixels) {
   tab.finger_down(whole_page, point.x, point.y + scrolled(tab))
 }
 
-fn slide(tab: BrowserTab, to: Point) { tab.finger_move(whole_page, to.x, to.y + scrolled(tab)) }
+fn slide(tab: BrowserTab, to: Pixels) { tab.finger_move(whole_page, to.x, to.y + scrolled(tab)) }
 
-fn tap(tab: BrowserTab, point: Point) {
+fn tap(tab: BrowserTab, point: Pixels) {
   touch(tab, point)
   tab.finger_up()
 }
 
 // It stops at the side of the screen.
-fn swipe(tab: BrowserTab, from: Point, x: F64, y: F64) {
+fn swipe(tab: BrowserTab, from: Pixels, x: F64, y: F64) {
   touch(tab, from)
   slide(tab, at((from.x + x).clamp(1.0, tab.bounding_box(whole_page).width - 1.0), from.y + y))
   tab.finger_up()
@@ -103,7 +103,7 @@ fn prepare(tab: BrowserTab, is_holding: Bool) {
 }
 
 // Half of these are in the sky just beside the pack, over a pocket.
-fn point_on_scenery(tab: BrowserTab, is_left: Bool, edit rng: Rng) -> Point {
+fn point_on_scenery(tab: BrowserTab, is_left: Bool, edit rng: Rng) -> Pixels {
   (box, cells) = (tab.bounding_box(css("#pack")), tab.bounding_box(css("#pack .cells")))
   cell = cells.width / 4.0
   (gap, y) = if rng.below(2) == 0 {
@@ -211,7 +211,7 @@ test "scrolling the cards keeps what's held, and a tap still picks a card" {
 // The cards scroll sideways up to 896 pixels wide, and upward from there.
 const sizes = [(390, 800), (896, 800), (897, 520), (1200, 480)]
 
-fn along_cards(width: Int, from: Point, along: F64, across: F64) -> Point {
+fn along_cards(width: Int, from: Pixels, along: F64, across: F64) -> Pixels {
   if width <= 896 {
     at(from.x + along, from.y + across)
   } else {
@@ -220,7 +220,7 @@ fn along_cards(width: Int, from: Point, along: F64, across: F64) -> Point {
 }
 
 // The middles of the cards that are well inside their list.
-fn cards_in_view(tab: BrowserTab) -> List<Point> {
+fn cards_in_view(tab: BrowserTab) -> List<Pixels> {
   list = tab.bounding_box(css(".belongings"))
   tab.bounding_boxes(css(".belonging"))
     .map(it => at(it.x + it.width / 2.0, it.y + it.height / 2.0))
