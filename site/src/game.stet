@@ -4,17 +4,15 @@ import router
 import storage
 import ./bags { Bag }
 import ./copying { Copier }
-import ./hands { Hand, Point }
 import ./hints
-import ./items { Form, Item }
+import ./holding
+import ./items { Item }
 import ./links
 import ./loads { Loads }
 import ./outcomes
-import ./pieces { Piece }
 import ./progress { Attempt, SavedPack }
 import ./quests { Number, Quest }
 import ./saves
-import ./shapes { Cell }
 import ./sounds
 import ./timelines { Timeline }
 import ./words
@@ -26,7 +24,6 @@ live number_in_address: Number? = Number.of(router.query("pack")?.to_int() else 
 pub var quest = Quest(@number_in_address else saves.latest())
 var timeline = Timeline(@quest.start)
 pub live bag = @timeline.bag
-pub var hand: Hand? = none
 
 // The solution that Check or Hint last found, and at first the dealer's.
 var plan = @quest.deal
@@ -39,12 +36,6 @@ pub var news = ""
 // What Check has said to take out, and is still to go.
 pub var marked = List<Item>()
 
-// How the player last shaped each thing, so that it stays that way on the ground.
-var poses = Map<Item, Piece>()
-
-// The bag as it would be if the hand let go now. The real one doesn't change until it does.
-pub live preview: Bag? = @hand?.dropped_into(@bag)
-pub live held: Item? = @hand?.piece.item()
 pub live overloaded = Loads(@bag).crushed()
 pub live fates = outcomes.after_walk(@quest.deal.items(), @bag)
 pub live ending = outcomes.ending(@fates, @timeline.had_hint)
@@ -52,13 +43,9 @@ pub live is_solved = @fates.all(outcome => outcome.fate == :intact)
 pub live can_undo = @timeline.can_undo()
 pub live can_redo = @timeline.can_redo()
 
-// The bag is this pack's, and neither it nor the hand ever has a thing that wasn't dealt.
+// The bag is this pack's, and never has a thing that wasn't dealt.
 tested claim @bag.room == @quest.deal.solution.room
 tested claim @bag.items().all(item => @quest.deal.solution.has(item))
-
-tested claim if @hand is some(hand) {
-  hand.piece.fits_contents() and hand.piece.items().all(item => @quest.deal.solution.has(item))
-}
 
 // Only what's packed is ever marked, and the marks have cost the third star.
 tested claim @marked.all(item => @bag.has(item) and @timeline.had_hint)
@@ -151,7 +138,7 @@ fn save() {
 
 // Returns the link if the browser won't copy it.
 pub fn share() -> Text? {
-  put_back()
+  holding.put_back()
   @news = ""
   code = links.code_for(current_attempt())
   link = "{window.origin}{window.location.pathname}?pack={@quest.number}&bag={code}"
@@ -159,6 +146,8 @@ pub fn share() -> Text? {
   @news = "Link copied."
   none
 }
+
+pub fn say(take sentence: Text) { @news = sentence }
 
 pub fn start_over() {
   @timeline.start_over(@quest.start)
@@ -168,70 +157,10 @@ pub fn start_over() {
 
 // Forgets all that's outside the timeline.
 fn reset() {
-  @hand = none
+  holding.reset()
   @news = ""
   @marked = []
-  @poses = Map()
   @has_set_off = false
-}
-
-// The item as it's shaped now, whether it's in the hand, in the bag or on the ground.
-pub fn piece_of(item: Item) -> Piece {
-  if @hand is some(hand) and hand.piece.item() == item { return hand.piece }
-  @bag.piece_of(item) else @poses.get(item) else Piece { form: item.usual_form() }
-}
-
-pub fn pick_up(item: Item) {
-  if @held == item { return }
-  put_back()
-  @hand = Hand { piece: piece_of(item) }
-  aim_where_it_lies()
-  @news = ""
-}
-
-pub fn put_back() {
-  piece = @hand.take()?.piece else return
-  @poses[piece.item()] = Piece { form: piece.form, turns: piece.turns }
-}
-
-pub fn aim_at(point: Point?) {
-  if edit @hand is some(hand) { hand.aim = point }
-}
-
-pub fn aim_where_it_lies() {
-  aim_at(@bag.piece_of(@held else return).map(piece => hands.middle(piece)))
-}
-
-pub fn nudge(x: Int, y: Int) { @hand = @hand?.nudged(Cell { x, y }, @bag.room) }
-
-pub fn turn() {
-  if edit @hand is some(hand) { hand.piece = hand.piece.turned() }
-}
-
-pub fn reshape(form: Form) {
-  // Starting from the packed piece brings back its contents, if an earlier form had no room for
-  // them.
-  piece = (@bag.piece_of(form.item) else piece_of(form.item)).reshaped(form)
-  if edit @hand is some(hand) { hand.piece = piece }
-}
-
-// The piece stays in the hand if there's no room for it.
-pub fn let_go() {
-  item = @held else return
-  if @preview is some(after) {
-    change(after, words.packed(item, @bag, after))
-  } else {
-    @news = "There’s no room for the {item.noun()} there."
-    sounds.play(:refusal)
-  }
-}
-
-pub fn take_out() {
-  item = @held else return
-  after = @bag.without(item)
-  still_marked = @marked.filter(it => @marked.has(item) and after.has(it))
-  sentence = if @bag.has(item) { words.taken_out([item], @bag, after) } else { "" }
-  change(after, sentence, marks: still_marked)
 }
 
 pub fn tip_out() { change(Bag(@bag.room), "You tip everything out.") }
@@ -239,7 +168,7 @@ pub fn tip_out() { change(Bag(@bag.room), "You tip everything out.") }
 // This keeps the plan that it finds, so that the page still knows once the player has done as it
 // says.
 pub fn check() {
-  put_back()
+  holding.put_back()
   verdict = hints.judge(@bag, @plan)
   @news = words.judged(verdict)
   (@plan, @marked) = match verdict {
@@ -263,13 +192,13 @@ pub fn take_hint() {
 }
 
 pub fn step_back() {
-  put_back()
+  holding.put_back()
   before = @bag
   if @timeline.undo() { stepped_from(before, "Undone.") }
 }
 
 pub fn step_forward() {
-  put_back()
+  holding.put_back()
   before = @bag
   if @timeline.redo() { stepped_from(before, "Redone.") }
 }
@@ -282,7 +211,7 @@ fn stepped_from(before: Bag, sentence: Str) {
 }
 
 pub fn set_off() {
-  put_back()
+  holding.put_back()
   @has_set_off = true
   saves.award(@quest.number, @ending.stars)
 }
@@ -290,8 +219,8 @@ pub fn set_off() {
 pub fn come_back() { @has_set_off = false }
 
 // `marks` replaces Check's, unless the bag stays as it is.
-fn change(take after: Bag, take sentence: Text, take marks: List<Item> = []) {
-  put_back()
+pub fn change(take after: Bag, take sentence: Text, take marks: List<Item> = []) {
+  holding.put_back()
   if not after.is_same_packing(@bag) {
     @timeline.move_to(after)
     @marked = marks

@@ -1,6 +1,7 @@
 // Playing by the keyboard.
 import widgets/shortcuts { Command }
 import ./game
+import ./holding
 import ./items { Item }
 
 pub type Key = left | right | up | down | turn | reshape | take_out | put_back | undo | redo
@@ -22,7 +23,7 @@ var listener = shortcuts.Listener()
 
 pub fn press(event: KeyEvent) {
   // With an empty hand, the arrow keys are left to scroll the page.
-  held = game.held
+  held = holding.held
   usable = commands.filter(command => held is not none or command.id is :undo | :redo)
   key = @listener.press(event, usable) else return
   match key {
@@ -30,10 +31,10 @@ pub fn press(event: KeyEvent) {
     :right => move(1, 0)
     :up => move(0, -1)
     :down => move(0, 1)
-    :turn => game.turn()
-    :reshape => if game.hand is some(hand) { game.reshape(hand.piece.form.next()) }
-    :take_out => game.take_out()
-    :put_back => game.put_back()
+    :turn => holding.turn()
+    :reshape => if holding.hand is some(hand) { holding.reshape(hand.piece.form.next()) }
+    :take_out => holding.take_out()
+    :put_back => holding.put_back()
     :undo => game.step_back()
     :redo => game.step_forward()
   }
@@ -42,22 +43,22 @@ pub fn press(event: KeyEvent) {
 }
 
 pub fn pick_up(item: Item) {
-  game.pick_up(item)
+  holding.pick_up(item)
   move(0, 0)
 }
 
 pub fn let_go() {
-  item = game.held else return
-  game.let_go()
+  item = holding.held else return
+  holding.let_go()
   return_focus(item)
 }
 
 // The pack takes the focus, so that Enter drops the piece and doesn't press some button.
 fn move(x: Int, y: Int) {
-  game.nudge(x, y)
+  holding.nudge(x, y)
   Window.focus("pack")
 }
 
 fn return_focus(item: Item) {
-  if game.hand is none { Window.focus("card-{item.name}") }
+  if holding.hand is none { Window.focus("card-{item.name}") }
 }

@@ -4,6 +4,7 @@ import browser
 import page
 import ./game
 import ./hands { Point }
+import ./holding
 import ./items { Item }
 
 // A press becomes a swipe or a drag once it has moved this many pixels.
@@ -44,9 +45,9 @@ var grip = middle_grip
 pub fn press_card(item: Item, event: PointerEvent) {
   if not can_begin(event) { return }
   gesture: Gesture = if can_scroll(event) { :touching_card(item) } else { :pressing_card }
-  @press = Press { id: event.id, start: in_pixels(event), was_held: game.held == item, gesture }
+  @press = Press { id: event.id, start: in_pixels(event), was_held: holding.held == item, gesture }
   @grip = middle_grip
-  if gesture == :pressing_card { game.pick_up(item) }
+  if gesture == :pressing_card { holding.pick_up(item) }
 }
 
 pub fn press_pack(event: PointerEvent) {
@@ -55,7 +56,7 @@ pub fn press_pack(event: PointerEvent) {
 
   // A press that misses the drawn backpack lands on the box around it.
   gesture: Gesture = if event.target_is_self { :touching_scenery } else { :pressing_pack }
-  was_held = game.hand is not none
+  was_held = holding.hand is not none
   @press = Press { id: event.id, start: in_pixels(event), was_held, gesture }
 
   // A pointer that hovers has been showing where the piece would land, so it keeps its grip.
@@ -66,7 +67,7 @@ pub fn press_pack(event: PointerEvent) {
 
 pub fn move(event: PointerEvent) {
   match @press {
-    none => if not event.touch and game.hand is not none { carry(in_cells(event) else return) }
+    none => if not event.touch and holding.hand is not none { carry(in_cells(event) else return) }
     some(press) => if press.id == event.id { advance(press, event) }
   }
 }
@@ -80,21 +81,21 @@ pub fn release(event: PointerEvent) {
     // A stroke from a card that never got to the pack is only an unsteady tap.
     :swiping_cards(item) => {
       lift(item)
-      game.aim_where_it_lies()
+      holding.aim_where_it_lies()
     }
-    :leaving_card => game.aim_where_it_lies()
+    :leaving_card => holding.aim_where_it_lies()
     :touching_scenery => {
       aim(in_cells(event) else return)
       if ended.was_held { place(event) }
     }
     :pressing_pack => if ended.was_held { place(event) }
     :dragging if is_over_pack(event) => {
-      game.let_go()
+      holding.let_go()
 
       // If there was no room, only a drag that picked the piece up puts it back.
-      if not ended.was_held { game.put_back() }
+      if not ended.was_held { holding.put_back() }
     }
-    :dragging => game.take_out()
+    :dragging => holding.take_out()
   }
 }
 
@@ -103,15 +104,15 @@ pub fn cancel(event: PointerEvent) {
   ended = end_press(event) else return
   match ended.gesture {
     :touching_card(_) | :swiping_cards(_) | :touching_scenery | :swiping_scenery => {}
-    :pressing_card | :pressing_pack | :leaving_card | :dragging => game.put_back()
+    :pressing_card | :pressing_pack | :leaving_card | :dragging => holding.put_back()
   }
 }
 
 // A right click turns the piece in hand. A long touch sends the same event, and does nothing.
 pub fn context_menu(event: PointerEvent) {
-  if game.hand is none and @press?.unpicked_card() is none { return }
+  if holding.hand is none and @press?.unpicked_card() is none { return }
   event.prevent_default()
-  if not event.touch { game.turn() }
+  if not event.touch { holding.turn() }
 }
 
 // Only the main button presses, and a second finger doesn't.
@@ -132,7 +133,7 @@ fn advance(before: Press, event: PointerEvent) {
   if gesture is not :leaving_card | :dragging { return }
 
   if before.unpicked_card() is some(item) { lift(item) }
-  if game.hand is none { return }
+  if holding.hand is none { return }
   point = in_cells(event) else return
   carry(point)
   @drag = dragged_to(event)
@@ -174,18 +175,18 @@ fn is_across_cards(moved: Pixels) -> Bool {
 
 // Back may have opened another pack since the card was pressed.
 fn lift(item: Item) {
-  if game.quest.deal.solution.has(item) { game.pick_up(item) }
+  if game.quest.deal.solution.has(item) { holding.pick_up(item) }
 }
 
 // Picks up whatever is packed at the point, and grips it there.
 fn grip_at(point: Point) {
-  game.pick_up(game.bag.item_at(point.cell()) else return)
-  if game.hand?.aim is some(middle) { @grip = point.minus(middle) }
+  holding.pick_up(game.bag.item_at(point.cell()) else return)
+  if holding.hand?.aim is some(middle) { @grip = point.minus(middle) }
 }
 
 // Brings whatever is held along with the pointer.
 fn carry(point: Point) {
-  hand = game.hand else return
+  hand = holding.hand else return
 
   // A turn or a new form may have left the grip outside the piece.
   @grip = @grip.kept_within(hand.piece.shape())
@@ -194,19 +195,19 @@ fn carry(point: Point) {
 
 fn aim(point: Point) {
   if point.is_over(game.bag.room) {
-    game.aim_at(point.minus(@grip))
+    holding.aim_at(point.minus(@grip))
   } else if @press is none {
     // The mouse is on its way to the buttons, so the piece waits where it came from.
-    game.aim_where_it_lies()
+    holding.aim_where_it_lies()
     @grip = middle_grip
   } else {
-    game.aim_at(none)
+    holding.aim_at(none)
   }
 }
 
 // The second tap, of the two that move a piece.
 fn place(event: PointerEvent) {
-  if is_over_pack(event) { game.let_go() } else { game.put_back() }
+  if is_over_pack(event) { holding.let_go() } else { holding.put_back() }
 }
 
 fn dragged_to(event: PointerEvent) -> Drag? {

@@ -1,6 +1,7 @@
 // A card for each belonging, with its weight and its limit printed on it.
 import icons { Icon }
 import ../game
+import ../holding
 import ../items { Item }
 import ../keys
 import ../pointer
@@ -15,7 +16,7 @@ pub view Belongings() {
 // A click with a count of 0 comes from the keyboard. The empty handler makes the card follow a
 // drag.
 view Card(item: Item) {
-  live piece = game.piece_of(item)
+  live piece = holding.piece_of(item)
   live is_marked = game.marked.has(item)
 
   <button
@@ -26,7 +27,7 @@ view Card(item: Item) {
     class.marked={@is_marked}
     aria-label={item.label}
     aria-describedby="figures-{item.name} place-{item.name} mark-{item.name}"
-    aria-pressed={game.held == item}
+    aria-pressed={holding.held == item}
     on.click={if event.click_count == 0 { keys.pick_up(item) }}
     on.pointerdown={pointer.press_card(item, event)}
     on.pointermove={}

@@ -1,20 +1,21 @@
 // The forms of whatever is in the hand, and the things that can be done with it.
 import icons { Icon }
 import ../game
+import ../holding
 import ../pieces { Piece }
 import ./tiles { Portrait }
 
 pub view HandBar() {
   <div class="hand-bar dark" role="group" aria-label="In your hand">
-    if game.hand is some(hand) {
+    if holding.hand is some(hand) {
       <Forms piece={hand.piece}/>
       <div class="moves">
-        <button on.click={game.turn()}><Icon name={icons.rotate_cw}/>"Turn"</button>
-        <button disabled={game.preview is none} on.click={game.let_go()}>"Drop"</button>
-        <button disabled={not game.bag.has(hand.piece.item())} on.click={game.take_out()}>
+        <button on.click={holding.turn()}><Icon name={icons.rotate_cw}/>"Turn"</button>
+        <button disabled={holding.preview is none} on.click={holding.let_go()}>"Drop"</button>
+        <button disabled={not game.bag.has(hand.piece.item())} on.click={holding.take_out()}>
           "Take out"
         </button>
-        <button on.click={game.put_back()}>"Put back"</button>
+        <button on.click={holding.put_back()}>"Put back"</button>
       </div>
     } else {
       <p>
@@ -30,7 +31,7 @@ pub view HandBar() {
 view Forms(piece: Piece) {
   <div class="forms">
     for form in piece.item().forms() {
-      <button class="form plain" aria-pressed={form == piece.form} on.click={game.reshape(form)}>
+      <button class="form plain" aria-pressed={form == piece.form} on.click={holding.reshape(form)}>
         <Portrait piece={if form == piece.form { piece } else { Piece { form } }}/>
         {form.label}
       </button>

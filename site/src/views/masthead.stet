@@ -1,6 +1,7 @@
 // The title, and the buttons beside it.
 import icons { Icon }
 import ../game
+import ../holding
 import ../saves
 import ../sounds
 import ./help { Help }
@@ -22,7 +23,7 @@ pub view Masthead() {
       class="ghost"
       aria-label="Packs"
       on.click={
-        game.put_back()
+        holding.put_back()
         @shows_trail = true
       }
     >
@@ -35,7 +36,7 @@ pub view Masthead() {
       class="ghost"
       aria-label="How to play"
       on.click={
-        game.put_back()
+        holding.put_back()
         @shows_help = true
       }
     >

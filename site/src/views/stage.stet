@@ -1,5 +1,6 @@
 // The pack as the player handles it, with a preview of where the piece in the hand would land.
 import ../game
+import ../holding
 import ../keys
 import ../pointer
 import ./backpack { Backpack }
@@ -8,12 +9,12 @@ import ./outlines { unit }
 import ./tiles { Tile }
 
 pub view Stage() {
-  live misfit = if game.preview is none { game.hand?.snapped(game.bag.room) } else { none }
+  live misfit = if holding.preview is none { holding.hand?.snapped(game.bag.room) } else { none }
 
   <div class="stage">
     <div
       id="pack"
-      class.holding={game.hand is not none}
+      class.holding={holding.hand is not none}
       tabindex="-1"
       role="application"
       aria-label="The pack. The arrow keys move what you hold, and Enter drops it."
@@ -23,8 +24,8 @@ pub view Stage() {
       on.keydown.space.prevent={keys.let_go()}
     >
       <Backpack
-        bag={game.preview else game.bag}
-        held={game.held}
+        bag={holding.preview else game.bag}
+        held={holding.held}
         misfit={@misfit}
         marked={game.marked}
       />
@@ -39,7 +40,7 @@ pub view Stage() {
 // The piece under the pointer. It fades over the pack, so that the preview shows through.
 pub view Dragged() {
   drag = pointer.drag else return
-  hand = game.hand else return
+  hand = holding.hand else return
   shape = hand.piece.shape()
 
   <svg
