@@ -4,11 +4,12 @@ import router
 import storage
 import ./bags { Bag }
 import ./copying { Copier }
-import ./hints
+import ./deals { Deal }
 import ./holding
 import ./items { Item }
 import ./links
 import ./loads { Loads }
+import ./marks
 import ./outcomes
 import ./progress { Attempt, SavedPack }
 import ./quests { Number, Quest }
@@ -26,15 +27,12 @@ var timeline = Timeline(@quest.start)
 pub live bag = @timeline.bag
 
 // The solution that Check or Hint last found, and at first the dealer's.
-var plan = @quest.deal
+pub var plan = @quest.deal
 
 pub var has_set_off = false
 
 // A sentence about what has just happened.
 pub var news = ""
-
-// What Check has said to take out, and is still to go.
-pub var marked = List<Item>()
 
 pub live overloaded = Loads(@bag).crushed()
 pub live fates = outcomes.after_walk(@quest.deal.items(), @bag)
@@ -48,7 +46,7 @@ tested claim @bag.room == @quest.deal.solution.room
 tested claim @bag.items().all(item => @quest.deal.solution.has(item))
 
 // Only what's packed is ever marked, and the marks have cost the third star.
-tested claim @marked.all(item => @bag.has(item) and @timeline.had_hint)
+tested claim marks.marked.all(item => @bag.has(item) and @timeline.had_hint)
 
 // Hints follow a solution of this pack, and never of the one before.
 tested claim @plan.solution.room == @bag.room and @plan.items() == @quest.deal.items()
@@ -131,7 +129,7 @@ fn current_attempt() -> Attempt {
   }
 }
 
-fn save() {
+pub fn save() {
   replaced = progress.replaced_in(@timeline)
   saves.set_pack(@quest.number, SavedPack { attempt: current_attempt(), replaced })
 }
@@ -149,6 +147,10 @@ pub fn share() -> Text? {
 
 pub fn say(take sentence: Text) { @news = sentence }
 
+pub fn follow(take plan: Deal) { @plan = plan }
+
+pub fn count_hint() { @timeline.count_hint() }
+
 pub fn start_over() {
   @timeline.start_over(@quest.start)
   reset()
@@ -159,37 +161,11 @@ pub fn start_over() {
 fn reset() {
   holding.reset()
   @news = ""
-  @marked = []
+  marks.update(:reset)
   @has_set_off = false
 }
 
 pub fn tip_out() { change(Bag(@bag.room), "You tip everything out.") }
-
-// This keeps the plan that it finds, so that the page still knows once the player has done as it
-// says.
-pub fn check() {
-  holding.put_back()
-  verdict = hints.judge(@bag, @plan)
-  @news = words.judged(verdict)
-  (@plan, @marked) = match verdict {
-    :finishable(found) => (found, [])
-    :stuck(clearing) => (clearing.plan, clearing.leaving)
-    :too_early => return
-  }
-
-  @timeline.count_hint()
-  save()
-}
-
-pub fn take_hint() {
-  hint = hints.next(@bag, @plan) else return
-  @plan = hint.plan
-  @timeline.count_hint()
-  change(hint.bag, match hint.move {
-    :add(item) => words.packed(item, @bag, hint.bag)
-    :take_out(items) => words.taken_out(items, @bag, hint.bag)
-  })
-}
 
 pub fn step_back() {
   holding.put_back()
@@ -203,9 +179,8 @@ pub fn step_forward() {
   if @timeline.redo() { stepped_from(before, "Redone.") }
 }
 
-// The step of a Start over may leave the bag as it was.
 fn stepped_from(before: Bag, sentence: Str) {
-  if @bag != before { @marked = [] }
+  marks.update(:stepped(before, @bag, none))
   @news = sentence
   save()
 }
@@ -218,15 +193,16 @@ pub fn set_off() {
 
 pub fn come_back() { @has_set_off = false }
 
-// `marks` replaces Check's, unless the bag stays as it is.
-pub fn change(take after: Bag, take sentence: Text, take marks: List<Item> = []) {
+// Makes a move, unless the packing is the same. `taken_out` is what the player took out by hand.
+pub fn change(take after: Bag, take sentence: Text, taken_out: Item? = none) {
   holding.put_back()
-  if not after.is_same_packing(@bag) {
+  before = @bag
+  if not after.is_same_packing(before) {
     @timeline.move_to(after)
-    @marked = marks
     save()
   }
 
+  marks.update(:stepped(before, @bag, taken_out))
   @news = sentence
   sounds.play(if @overloaded.is_empty() { :thud } else { :creak })
 }

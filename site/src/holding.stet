@@ -83,7 +83,6 @@ pub fn let_go() {
 pub fn take_out() {
   item = @held else return
   after = game.bag.without(item)
-  still_marked = game.marked.filter(it => game.marked.has(item) and after.has(it))
   sentence = if game.bag.has(item) { words.taken_out([item], game.bag, after) } else { "" }
-  game.change(after, sentence, marks: still_marked)
+  game.change(after, sentence, taken_out: item)
 }

@@ -4,6 +4,7 @@ import ../game
 import ../holding
 import ../items { Item }
 import ../keys
+import ../marks
 import ../pointer
 import ./tiles { Portrait }
 
@@ -17,7 +18,7 @@ pub view Belongings() {
 // drag.
 view Card(item: Item) {
   live piece = holding.piece_of(item)
-  live is_marked = game.marked.has(item)
+  live is_marked = marks.marked.has(item)
 
   <button
     id="card-{item.name}"

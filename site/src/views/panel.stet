@@ -1,6 +1,7 @@
 // The sheet beside the pack: which quest this is, what's to be packed, and what to do next.
 import icons { Icon }
 import ../game
+import ../hinting
 import ../lessons
 import ../quests
 import ./belongings { Belongings }
@@ -54,14 +55,14 @@ view Actions() {
     <button
       data-tip="Says whether this packing can be finished. It costs the third star."
       disabled={game.is_solved}
-      on.click={game.check()}
+      on.click={hinting.check()}
     >
       <Icon name={icons.search_check}/>"Check"
     </button>
     <button
       data-tip="Packs one more thing, or takes out what has to go. It costs the third star."
       disabled={game.is_solved}
-      on.click={game.take_hint()}
+      on.click={hinting.take_hint()}
     >
       <Icon name={icons.lightbulb}/>"Hint"
     </button>

@@ -2,6 +2,7 @@
 import ../game
 import ../holding
 import ../keys
+import ../marks
 import ../pointer
 import ./backpack { Backpack }
 import ./hand_bar { HandBar }
@@ -27,7 +28,7 @@ pub view Stage() {
         bag={holding.preview else game.bag}
         held={holding.held}
         misfit={@misfit}
-        marked={game.marked}
+        marked={marks.marked}
       />
     </div>
     <div class="foot">
