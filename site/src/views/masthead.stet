@@ -1,8 +1,8 @@
 // The title, and the buttons beside it.
 import icons { Icon }
-import ../game
 import ../holding
 import ../saves
+import ../sharing
 import ../sounds
 import ./help { Help }
 import ./link_to_copy { LinkToCopy }
@@ -29,7 +29,7 @@ pub view Masthead() {
     >
       <Icon name={icons.map}/><span class="wide-only">"Packs"</span>
     </button>
-    <button class="ghost" aria-label="Share" on.click={@uncopied_link = await game.share()}>
+    <button class="ghost" aria-label="Share" on.click={@uncopied_link = await sharing.copy_link()}>
       <Icon name={icons.share_2}/><span class="wide-only">"Share"</span>
     </button>
     <button
