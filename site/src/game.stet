@@ -7,7 +7,7 @@ import ./items { Item }
 import ./loads { Loads }
 import ./marks
 import ./outcomes
-import ./progress { Attempt, SavedPack }
+import ./progress { SavedPack }
 import ./quests { Number, Quest }
 import ./saves
 import ./sounds
@@ -120,14 +120,5 @@ pub fn follow(take plan: Deal) { @plan = plan }
 pub fn count_hint() { @timeline.count_hint() }
 
 pub fn save() {
-  replaced = progress.replaced_in(@timeline)
-  saves.set_pack(@quest.number, SavedPack { attempt: current_attempt(), replaced })
-}
-
-pub fn current_attempt() -> Attempt {
-  Attempt {
-    pieces: @bag.pieces,
-    had_hint: @timeline.had_hint,
-    plan: if @plan == @quest.deal { [] } else { @plan.solution.pieces },
-  }
+  saves.set_pack(@quest.number, SavedPack.of(@quest, @timeline, @plan))
 }

@@ -73,7 +73,7 @@ pub fn read(code: Str, quest: Quest) -> Shared? {
   }
 
   attempt = try attempt_in(code)
-  bag = try attempt.bag_for(quest)
+  bag = try progress.bag_from(attempt.pieces, quest)
 
   // No player could leave a thing in the air, or turn one of two cells without changing its form.
   if bag.pieces != attempt.pieces { return none }

@@ -11,10 +11,14 @@ import ./timelines { Timeline }
 // dealer's.
 pub data Attempt { pieces: List<Piece>, had_hint: Bool, plan: List<Piece> = [] }
 
-// `replaced` is the player's own packing, while the bag is as a link left it.
-pub data SavedPack { attempt: Attempt, replaced: List<Piece>? = none }
+// `own` is the player's own packing, while the bag is as a link left it.
+pub data SavedPack { attempt: Attempt, own: List<Piece>? = none }
 
-SavedPack is Json { is_saved = true }
+// Players' browsers already hold it under the other name.
+SavedPack is Json {
+  is_saved = true
+  own as "replaced"
+}
 
 // Earlier versions of the page saved all the packs together, like this.
 pub data Progress {
@@ -25,13 +29,21 @@ pub data Progress {
 
 Progress is Json
 
-// Returns none if what was saved isn't a packing of this quest's things in this quest's bag.
-pub fn Attempt.bag_for(self, quest: Quest) -> Bag? {
+pub fn Attempt.of(quest: Quest, timeline: Timeline, plan: Deal) -> Attempt {
+  Attempt {
+    pieces: timeline.bag.pieces,
+    had_hint: timeline.had_hint,
+    plan: if plan == quest.deal { [] } else { plan.solution.pieces },
+  }
+}
+
+// Returns none if the pieces aren't a packing of this quest's things in this quest's bag.
+pub fn bag_from(pieces: [Piece], quest: Quest) -> Bag? {
   claim if result is some(bag) {
     every item in bag.items() { quest.deal.solution.has(item) }
   }
 
-  bag = try Bag.holding(quest.start.room, @pieces)
+  bag = try Bag.holding(quest.start.room, pieces)
   if bag.items().all(item => quest.deal.solution.has(item)) { bag } else { none }
 }
 
@@ -43,23 +55,25 @@ pub fn Attempt.plan_for(self, quest: Quest) -> Deal {
 }
 
 // Any packing of a quest's things is taken up again just as it was left.
-pub proof fn is_resumed_exactly(quest: Quest, bag: Bag, had_hint: Bool) {
+pub proof fn is_resumed_exactly(quest: Quest, bag: Bag) {
   require bag.room == quest.start.room
   require every item in bag.items() { quest.deal.solution.has(item) }
-
-  spec attempt = Attempt { pieces: bag.pieces, had_hint }
-  claim if attempt.bag_for(quest) returns resumed { resumed == bag }
+  claim if bag_from(bag.pieces, quest) returns resumed { resumed == bag }
 }
 
-pub fn replaced_in(timeline: Timeline) -> List<Piece>? {
+pub fn SavedPack.of(quest: Quest, timeline: Timeline, plan: Deal) -> SavedPack {
+  SavedPack { attempt: Attempt.of(quest, timeline, plan), own: own_to_save(timeline) }
+}
+
+fn own_to_save(timeline: Timeline) -> List<Piece>? {
   own = timeline.own_packing()
   if own == timeline.bag { none } else { own.pieces }
 }
 
 // The only step that's remembered is the one back from a link.
 pub fn SavedPack.timeline_for(self, quest: Quest) -> Timeline? {
-  left = try @attempt.bag_for(quest)
-  own = Attempt { ..@attempt, pieces: @replaced else left.pieces }.bag_for(quest) else left
+  left = try bag_from(@attempt.pieces, quest)
+  own = if @own is some(pieces) { bag_from(pieces, quest) else left } else { left }
   var timeline = Timeline(own)
   timeline.take_up(left, @attempt.had_hint)
   timeline
@@ -71,7 +85,7 @@ pub proof fn keeps_own_packing(quest: Quest, timeline: Timeline, saved: SavedPac
   require timeline.bag.room == quest.start.room and timeline.own_packing().room == quest.start.room
   require every item in timeline.bag.items() { quest.deal.solution.has(item) }
   require every item in timeline.own_packing().items() { quest.deal.solution.has(item) }
-  require saved.attempt.pieces == timeline.bag.pieces and saved.replaced == replaced_in(timeline)
+  require saved.attempt.pieces == timeline.bag.pieces and saved.own == own_to_save(timeline)
   claim if saved.timeline_for(quest) returns resumed {
     resumed is some(it)
       and it.bag.is_same_packing(timeline.bag)

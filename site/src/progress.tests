@@ -15,7 +15,7 @@ test "a saved bag is refused if it overlaps, repeats an item, or has what wasn't
     [piece(:boot_open, 0, 1), piece(:eggs_lying, 2, 3)],
     [piece(:boot_open, 0, 1), piece(:bottle_lying, Int.max_value(), 3)],
   )
-  expect Attempt { pieces, had_hint: false }.bag_for(Quest(3)) is none
+  expect bag_from(pieces, Quest(3)) is none
 }
 
 test "a later visit goes on with the same pack, as it was left" with test_tabs {

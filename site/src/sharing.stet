@@ -4,13 +4,14 @@ import ./copying { Copier }
 import ./game
 import ./holding
 import ./links
+import ./progress { Attempt }
 import ./words
 
 // Returns the link if the browser won't copy it.
 pub fn copy_link() -> Text? {
   holding.put_back()
   game.say("")
-  code = links.code_for(game.current_attempt())
+  code = links.code_for(Attempt.of(game.quest, game.timeline, game.plan))
   link = "{window.origin}{window.location.pathname}?pack={game.quest.number}&bag={code}"
   if await Copier.write(link) is not :copied { return link }
   game.say("Link copied.")
