@@ -1,9 +1,7 @@
-import json
 import test_tabs { css, open_blank_tab, open_tab }
 import ./items { Form, Item }
 import ./pieces { Piece }
-import ./playing { drawn_at, handle }
-import ./progress { Attempt, Progress }
+import ./playing { drawn_at, handle, open_with }
 import ./quests { Quest }
 
 with test_tabs
@@ -86,13 +84,7 @@ test "on a tablet, a finger scrolls the cards upward and drags one sideways" {
 test "each kind of holder is drawn with its contents" {
   form = each(Form.all.filter(it => it.is_hollow()))
   (number, inside) = first_pack_that_stuffs(form)
-  tab = open_blank_tab()
-  attempt = Attempt { pieces: [Piece { form, inside }], had_hint: false }
-  tab.store(:local, "progress", json.encode(Progress {
-    attempts: Map.of([attempt], it => (number, it)),
-  }))
-
-  tab.visit("/?pack={number}")
+  tab = open_with(number, [Piece { form, inside }])
   expect tab.count(css("#pack .cutaway")) == 1
 }
 

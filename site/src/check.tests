@@ -104,7 +104,7 @@ test "it costs nothing to be told that it's too early, and a hint still makes a 
   saved = all_saved(tab)
   expect press(tab, "Check") == "It’s too early to tell."
   expect marked(tab) == []
-  expect all_saved(tab) == saved and saved.get("progress")?.contains(`"had_hint":false`) == true
+  expect all_saved(tab) == saved and saved.get("pack/40")?.contains(`"had_hint":false`) == true
   handle(tab, :crown, "left enter")
   expect tab.stored(:local, "pack/40")?.contains(`"had_hint":false`) == true
   tab.click("Undo")

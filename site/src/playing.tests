@@ -3,13 +3,13 @@ import json
 import test_tabs { BrowserTab, css, open_blank_tab }
 import ./items { Item }
 import ./pieces { Piece }
-import ./progress { Attempt, Progress }
+import ./progress { Attempt, SavedPack }
 
 // Opens a pack that was left with these pieces in it.
 pub fn open_with(number: Int, pieces: [Piece]) -> BrowserTab {
   tab = open_blank_tab()
-  attempts = Map.of([Attempt { pieces, had_hint: false }], it => (number, it))
-  tab.store(:local, "progress", json.encode(Progress { attempts }))
+  saved = SavedPack { attempt: Attempt { pieces, had_hint: false } }
+  tab.store(:local, "pack/{number}", json.encode(saved))
   tab.visit("/?pack={number}")
   tab
 }

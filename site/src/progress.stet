@@ -20,15 +20,6 @@ SavedPack is Json {
   own as "replaced"
 }
 
-// Earlier versions of the page saved all the packs together, like this.
-pub data Progress {
-  latest: Number = 1,
-  attempts: Map<Int, Attempt> = Map(),
-  best_stars: Map<Int, Stars> = Map(),
-}
-
-Progress is Json
-
 pub fn Attempt.of(quest: Quest, timeline: Timeline, plan: Deal) -> Attempt {
   Attempt {
     pieces: timeline.bag.pieces,

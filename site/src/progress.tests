@@ -100,45 +100,6 @@ test "a saved plan is ignored unless it's a solution of its pack" {
   expect Attempt { pieces: [], had_hint: true, plan }.plan_for(Quest(3)) == Quest(3).deal
 }
 
-test "what was saved before there were plans still opens" with test_tabs {
-  tab = open_blank_tab()
-  tab.store(
-    :local,
-    "progress",
-    `{"latest":3,"attempts":[[3,{"pieces":[{"form":"boot_open","turns":0,"at":{"x":2,"y":1}}],"had_hint":true}]],"best_stars":[[1,3]]}`,
-  )
-  tab.visit("/")
-  expect tab.texts(css(".tally, .total")) == ["3 stars", "1 of 4 packed"]
-  tab.click("Hint")
-  expect tab.texts(css(".tally")) == ["2 of 4 packed"] and drawn_at(tab, :boot) == (2, 1)
-}
-
-test "what was saved for all the packs together is still there after play in some" with test_tabs {
-  set_time_limit(120s)
-  tab = open_blank_tab()
-  tab.store(
-    :local,
-    "progress",
-    `{"latest":2,"attempts":[[2,{"pieces":[],"had_hint":false,"plan":[]}],[1,{"pieces":[],"had_hint":true,"plan":[]}],[3,{"pieces":[],"had_hint":false,"plan":[]}]],"best_stars":[[1,1],[2,3]]}`,
-  )
-  tab.visit("/")
-  expect tab.address() == "/?pack=2" and tally(tab) == "0 of 5 packed"
-  handle(tab, :crown, "enter")
-  expect walk_home(tab).ends_with("1 of 3 stars")
-
-  tab.visit("/?pack=1")
-  handle(tab, :flail, "f enter")
-  handle(tab, :blanket, "f enter")
-  handle(tab, :crown, "enter")
-  handle(tab, :bottle, "right right right enter")
-  expect walk_home(tab) == "Everything is home: 2 of 3 stars"
-
-  for (number, packed) in [(1, "4 of 4"), (2, "1 of 5"), (3, "0 of 4")] {
-    tab.visit("/?pack={number}")
-    expect tab.texts(css(".tally, .total")) == ["5 stars", "{packed} packed"]
-  }
-}
-
 const warning = "Your changes couldn’t be saved on this device."
 
 test "what the browser won't save is warned of, kept, and saved once it can be" with test_tabs {

@@ -3,12 +3,13 @@
 import json
 import storage
 import widgets/toasts
+import ./old_saves { OldSave }
 import ./outcomes { Stars }
-import ./progress { BestStars, Progress, SavedPack }
+import ./progress { BestStars, SavedPack }
 import ./quests { Number }
 
 // This is never written. It stands in for whatever hasn't been saved since.
-live earlier = storage.slot("progress", Progress {})
+live old_save = storage.slot("progress", OldSave {})
 
 // A text that the browser refused to save, and the one that it was to replace.
 data Unsaved { text: Text, over: Text? }
@@ -25,14 +26,14 @@ task warn {
 }
 
 pub fn latest() -> Number {
-  Number.of(read("latest")?.to_int() else 0) else @earlier.value.latest
+  Number.of(read("latest")?.to_int() else 0) else @old_save.value.latest
 }
 
 pub fn set_latest(number: Number) { write("latest", "{number}") }
 
 pub fn pack(number: Number) -> SavedPack? {
   json.try_decode<SavedPack>(read("pack/{number}") else "")
-    else SavedPack { attempt: try @earlier.value.attempts.get(number) }
+    else SavedPack { attempt: try @old_save.value.attempts.get(number) }
 }
 
 pub fn set_pack(number: Number, saved: SavedPack) { write("pack/{number}", json.encode(saved)) }
@@ -44,12 +45,12 @@ pub fn award(number: Number, stars: Stars) {
 
 // Takes in what other tabs have saved.
 pub fn catch_up() {
-  @earlier.read_again()
+  @old_save.read_again()
   @best_stars = read_stars()
 }
 
 fn read_stars() -> BestStars {
-  var best = BestStars { by_pack: @earlier.value.best_stars }
+  var best = BestStars { by_pack: @old_save.value.best_stars }
   for number in 1..=quests.last_number {
     _ = best.award(number, Stars.of(read("stars/{number}")?.to_int() else 0) else 0)
   }

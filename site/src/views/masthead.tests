@@ -15,8 +15,8 @@ test "the title and its buttons fit in one row, from a narrow phone up" {
   set_time_limit(120s)
   tab = open_blank_tab()
   if each(false, true) { tab.add_touch_screen() }
-  tab.store(:local, "progress", `{"latest":33,"attempts":[],"best_stars":[[1,3]]}`)
-  tab.visit("/")
+  tab.store(:local, "stars/1", "3")
+  tab.visit("/?pack=33")
   for width in [320, 360, 420, 600, 900, 1220] {
     tab.resize(width, 640)
     (title, buttons) = (tab.bounding_box(css("h1")), tab.bounding_boxes(css(".masthead button")))
