@@ -1,7 +1,7 @@
-import test_tabs { css, open_blank_tab, open_tab }
+import test_tabs { css, open_tab }
 import ./items { Form, Item }
 import ./pieces { Piece }
-import ./playing { drawn_at, handle, open_with }
+import ./playing { drawn_at, handle, open_sized, open_with }
 import ./quests { Quest }
 
 with test_tabs
@@ -34,10 +34,7 @@ test "weight that's split is shown as an arrow over each support" {
 }
 
 test "the largest pack fits a phone, and a card can be dragged up into it" {
-  tab = open_blank_tab()
-  tab.add_touch_screen()
-  tab.resize(360, 740)
-  tab.visit("/?pack=12")
+  tab = open_sized(12, 360, 740, has_touch: true)
   expect not tab.overflows_horizontally(css("html"))
 
   tab.tap("Tip out")

@@ -1,17 +1,18 @@
 import random
 import test_tabs { BrowserTab, css, open_tab }
-import ./playing { card, drawn_at, handle, in_hand, news, walk_home }
+import ./items { Item }
+import ./playing { card, drawn_at, handle, in_hand, news, tally, walk_home }
 
 with test_tabs
 
 test "tipping out can be undone and redone" {
   tab = open_tab("/")
   tab.click("Tip out")
-  expect tab.texts(css(".tally")) == ["0 of 4 packed"] and tab.is_disabled("Tip out")
+  expect tally(tab) == "0 of 4 packed" and tab.is_disabled("Tip out")
   tab.press("ctrl+z")
   expect drawn_at(tab, :blanket) == (1, 1) and tab.is_disabled("Undo")
   tab.click("Redo")
-  expect tab.texts(css(".tally")) == ["0 of 4 packed"]
+  expect tally(tab) == "0 of 4 packed"
 }
 
 test "dropping a piece where it was leaves nothing to undo" {
@@ -43,7 +44,7 @@ test "hints clear the way, say what they did, and stop when the pack is solved" 
   tab.click("Hint")
   expect news(tab) == "You take out the gold, the bread and the eggs."
   for _ in 0..4 { tab.click("Hint") }
-  expect tab.texts(css(".tally")) == ["5 of 5 packed"] and tab.is_disabled("Hint")
+  expect tally(tab) == "5 of 5 packed" and tab.is_disabled("Hint")
 }
 
 test "a hint takes out the fewest in one step, and the next ones leave the boot where it fell" {

@@ -1,13 +1,13 @@
 import test_tabs { css, open_tab }
-import ./playing { card, drawn_at, handle, news, solve_first_pack }
+import ./playing { card, drawn_at, handle, news, solve_first_pack, tally }
 
 with test_tabs
 
 test "the first pack can be solved by the keys, as its advice says" {
   tab = open_tab("/")
-  expect tab.texts(css(".tally")) == ["3 of 4 packed"]
+  expect tally(tab) == "3 of 4 packed"
   solve_first_pack(tab)
-  expect tab.texts(css(".tally")) == ["4 of 4 packed"]
+  expect tally(tab) == "4 of 4 packed"
   expect drawn_at(tab, :crown) == (0, 0) and drawn_at(tab, :bottle) == (3, 0)
   expect tab.texts(css(".tag")) == ["0/3", "8/14", "10/30", "0/3"]
   expect tab.is_focused("Crown")

@@ -1,5 +1,5 @@
 import test_tabs { css, open_blank_tab }
-import ./playing { all_saved, drawn_at, handle, news, tally, walk_home }
+import ./playing { all_saved, drawn_at, handle, news, tally, total_stars, walk_home }
 
 with test_tabs
 
@@ -11,9 +11,9 @@ test "what was saved before there were plans still opens" {
     `{"latest":3,"attempts":[[3,{"pieces":[{"form":"boot_open","turns":0,"at":{"x":2,"y":1}}],"had_hint":true}]],"best_stars":[[1,3]]}`,
   )
   tab.visit("/")
-  expect tab.texts(css(".tally, .total")) == ["3 stars", "1 of 4 packed"]
+  expect total_stars(tab) == "3 stars" and tally(tab) == "1 of 4 packed"
   tab.click("Hint")
-  expect tab.texts(css(".tally")) == ["2 of 4 packed"] and drawn_at(tab, :boot) == (2, 1)
+  expect tally(tab) == "2 of 4 packed" and drawn_at(tab, :boot) == (2, 1)
 }
 
 test "what was saved for all the packs together is still there after play in some" {
@@ -38,7 +38,7 @@ test "what was saved for all the packs together is still there after play in som
 
   for (number, packed) in [(1, "4 of 4"), (2, "1 of 5"), (3, "0 of 4")] {
     tab.visit("/?pack={number}")
-    expect tab.texts(css(".tally, .total")) == ["5 stars", "{packed} packed"]
+    expect total_stars(tab) == "5 stars" and tally(tab) == "{packed} packed"
   }
 }
 

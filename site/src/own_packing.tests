@@ -1,9 +1,7 @@
 // The player's own packing, which is one Undo away from a link's until the next move.
 import random
 import test_tabs { BrowserTab, css, open_tab }
-import ./links
-import ./playing { handle, news, packing, solve_first_pack, tally, walk_home }
-import ./progress { Attempt }
+import ./playing { handle, link_to, news, packing, solve_first_pack, tally, walk_home }
 import ./quests { Quest }
 
 with test_tabs
@@ -152,8 +150,7 @@ test "whatever comes between a link and the next move, it's one Undo away in eve
   set_time_limit(480s)
   tabs = [open_without_eggs(), open_tab("/?pack=2")]
   bags = [Quest(2).start, Quest(2).start.without(:eggs), Quest(2).deal.solution]
-  codes = bags.map(bag => links.code_for(Attempt { pieces: bag.pieces, had_hint: false }))
-  links_sent = codes.map(code => "/?pack=2&bag={code}") + [empty_link, ingot_link]
+  links_sent = bags.map(bag => link_to(2, bag.pieces)) + [empty_link, ingot_link]
 
   var rng = random.new(1), own: List<Text>? = none, returns = 0
   for _ in 0..100 {

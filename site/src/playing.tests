@@ -1,7 +1,9 @@
 // Steps and questions that the page's tests share.
 import json
-import test_tabs { BrowserTab, css, open_blank_tab }
+import test_tabs { BrowserTab, becomes_true, css, open_blank_tab }
+import url
 import ./items { Item }
+import ./links
 import ./pieces { Piece }
 import ./progress { Attempt, SavedPack }
 
@@ -10,6 +12,14 @@ pub fn open_with(number: Int, pieces: [Piece]) -> BrowserTab {
   tab = open_blank_tab()
   saved = SavedPack { attempt: Attempt { pieces, had_hint: false } }
   tab.store(:local, "pack/{number}", json.encode(saved))
+  tab.visit("/?pack={number}")
+  tab
+}
+
+pub fn open_sized(number: Int, width: Int, height: Int, has_touch: Bool = false) -> BrowserTab {
+  tab = open_blank_tab()
+  if has_touch { tab.add_touch_screen() }
+  tab.resize(width, height)
   tab.visit("/?pack={number}")
   tab
 }
@@ -44,6 +54,8 @@ pub fn news(tab: BrowserTab) -> Text { tab.texts(css(".news")).join("") }
 
 pub fn tally(tab: BrowserTab) -> Text { tab.texts(css(".tally")).join("") }
 
+pub fn total_stars(tab: BrowserTab) -> Text { tab.texts(css(".total")).join("") }
+
 // The name on the card of whatever is held.
 pub fn in_hand(tab: BrowserTab) -> Text? {
   tab.texts(css(".belonging[aria-pressed=true] strong")).first()
@@ -65,4 +77,24 @@ pub fn walk_home(tab: BrowserTab) -> Text {
   tab.click("Walk home")
   tab.click("Hurry")
   "{tab.texts(css(".verdict h2")).join("")}: {tab.name_of(css(".verdict .rating"))}"
+}
+
+pub fn link_to(number: Int, pieces: [Piece], had_hint: Bool = false) -> Text {
+  "/?pack={number}&bag={links.code_for(Attempt { pieces, had_hint })}"
+}
+
+// What follows the site's name in a whole link.
+pub fn address_of(link: Str) -> Text {
+  parts = url.parse(link) else panic("it isn't a link")
+  expect link.starts_with("http")
+  "{parts.path}?{parts.query else ""}"
+}
+
+// Presses Share, and returns the address that it copied.
+pub fn share(tab: BrowserTab) -> Text {
+  tab.click("Share")
+  expect becomes_true(2s, () => news(tab) == "Link copied.")
+  address = address_of(tab.copied() else panic("nothing was copied"))
+  expect address.starts_with(tab.address()) and address.size <= tab.address().size + 250
+  address
 }

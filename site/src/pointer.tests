@@ -1,9 +1,10 @@
 import random { Rng }
-import test_tabs { BrowserTab, css, open_tab, wait }
+import test_tabs { BrowserTab, css, open_tab }
 import ./bags { Bag }
 import ./hands { Hand }
+import ./items { Item }
 import ./pieces { Piece }
-import ./playing { card, drawn_at, handle, in_hand, news, packing }
+import ./playing { card, drawn_at, handle, in_hand, news, packing, tally }
 import ./quests { Quest }
 
 with test_tabs
@@ -183,7 +184,7 @@ test "no stroke from a card changes the pack, unless it gets there" {
         tab.pointer_up()
       }
 
-      expect tab.is_disabled("Undo") and tab.texts(css(".tally")) == ["3 of 4 packed"]
+      expect tab.is_disabled("Undo") and tally(tab) == "3 of 4 packed"
     }
   }
 }
@@ -380,5 +381,5 @@ test "a miss keeps what was held before the press, and changes neither the bag n
   tab.click("Undo")
   expect packing(tab) == opening and tab.is_disabled("Undo")
   for _ in 0..2 { tab.click("Redo") }
-  expect tab.texts(css(".tally")) == ["0 of 4 packed"] and tab.is_disabled("Redo")
+  expect tally(tab) == "0 of 4 packed" and tab.is_disabled("Redo")
 }

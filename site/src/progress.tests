@@ -3,9 +3,12 @@ import test_tabs { BrowserTab, css, open_blank_tab, open_tab }
 import ./fixtures { bag_of, piece }
 import ./hints
 import ./items { Item }
+import ./pieces { Piece }
 import ./playing {
-  all_saved, drawn_at, handle, news, open_with, packing, solve_first_pack, tally, walk_home,
+  all_saved, drawn_at, handle, news, open_with, packing, solve_first_pack, tally, total_stars,
+  walk_home,
 }
+import ./quests { Quest }
 
 test "a saved bag is refused if it overlaps, repeats an item, or has what wasn't dealt" {
   pieces: List<Piece> = each(
@@ -39,7 +42,7 @@ test "what has been saved keeps its meaning" with test_tabs {
   )
   tab.visit("/")
   expect tab.address() == "/?pack=2" and tally(tab) == "0 of 5 packed"
-  expect tab.texts(css(".total")) == ["3 stars"]
+  expect total_stars(tab) == "3 stars"
   tab.click("Undo")
   expect tally(tab) == "1 of 5 packed" and drawn_at(tab, :ingot) == (3, 2)
   tab.click("Ingot")
@@ -74,9 +77,7 @@ test "a reload doesn't forget a hint" with test_tabs {
   tab = open_tab("/")
   for _ in 0..3 { tab.click("Hint") }
   tab.reload()
-  tab.click("Walk home")
-  tab.click("Hurry")
-  expect tab.name_of(css(".verdict .rating")) == "2 of 3 stars"
+  expect walk_home(tab) == "Everything is home: 2 of 3 stars"
 }
 
 test "a run of hints goes on through a reload, and in another tab" with test_tabs {
@@ -92,7 +93,7 @@ test "a run of hints goes on through a reload, and in another tab" with test_tab
   first.click("Hint")
   if each(false, true) { second.reload() }
   second.click("Hint")
-  expect second.texts(css(".tally")) == ["3 of {dealt.items().size} packed"]
+  expect tally(second) == "3 of {dealt.items().size} packed"
 }
 
 test "a saved plan is ignored unless it's a solution of its pack" {
@@ -111,14 +112,14 @@ test "what the browser won't save is warned of, kept, and saved once it can be" 
   tab.click("Next pack")
   tab.back()
   expect tab.is_visible(warning)
-  expect tab.texts(css(".tally, .total")) == ["3 stars", "4 of 4 packed"]
+  expect total_stars(tab) == "3 stars" and tally(tab) == "4 of 4 packed"
 
   tab.forward()
   tab.set_storage_full(false)
   tab.click(each("Tip out", "Try again"))
   expect not tab.is_visible(warning)
   tab.visit("/?pack=1")
-  expect tab.texts(css(".tally, .total")) == ["3 stars", "4 of 4 packed"]
+  expect total_stars(tab) == "3 stars" and tally(tab) == "4 of 4 packed"
 }
 
 test "a save that was refused never replaces another tab's later one" with test_tabs {
@@ -142,9 +143,7 @@ test "a hint stays with its own pack, through a visit to another" with test_tabs
     tab.click("Packs")
     tab.click(css("a[href='?pack={number}']"))
     if number == 1 { solve_first_pack(tab) }
-    tab.click("Walk home")
-    tab.click("Hurry")
-    expect tab.name_of(css(".verdict .rating")) == "{stars} of 3 stars"
+    expect walk_home(tab) == "Everything is home: {stars} of 3 stars"
     tab.click("Back to the pack")
   }
 }
@@ -155,7 +154,7 @@ test "a move in one tab keeps the moves that were made in another" with test_tab
   solve_first_pack(first)
   handle(second, :bottle, "backspace")
   first.reload()
-  expect first.texts(css(".tally")) == ["3 of 4 packed"] and drawn_at(first, :crown) == (0, 0)
+  expect tally(first) == "3 of 4 packed" and drawn_at(first, :crown) == (0, 0)
 }
 
 test "an undo in one tab can't erase a later move in another" with test_tabs {
@@ -174,9 +173,7 @@ test "a hint in one tab counts in another" with test_tabs {
   first.click("Hint")
   first.click("Undo")
   solve_first_pack(second)
-  second.click("Walk home")
-  second.click("Hurry")
-  expect second.name_of(css(".verdict .rating")) == "2 of 3 stars"
+  expect walk_home(second) == "Everything is home: 2 of 3 stars"
 }
 
 type Move = hint | undo | redo | take_out | reshape | turn | shift
@@ -219,7 +216,7 @@ test "what moves nothing in one tab doesn't replace the moves in another" with t
   // These undo nothing, redo nothing, and drop the blanket where it was.
   handle(second, :blanket, each("ctrl+z", "ctrl+shift+z", "enter"))
   first.reload()
-  expect first.texts(css(".tally")) == ["4 of 4 packed"]
+  expect tally(first) == "4 of 4 packed"
 }
 
 test "playing another pack in another tab leaves this one's hand and undo alone" with test_tabs {
@@ -241,7 +238,7 @@ test "a tab that slept through another's moves catches up when it's shown" with 
   sleeper.hide()
   for name, text in all_saved(elsewhere) { sleeper.store(:local, name, text, is_heard: false) }
   sleeper.show()
-  expect sleeper.texts(css(".tally")) == ["4 of 4 packed"]
+  expect tally(sleeper) == "4 of 4 packed"
 }
 
 test "two tabs keep each other's packs and stars" with test_tabs {
@@ -252,20 +249,20 @@ test "two tabs keep each other's packs and stars" with test_tabs {
   for tab in [first, second] { tab.click("Walk home") }
 
   second.reload()
-  expect second.texts(css(".total")) == ["5 stars"]
+  expect total_stars(second) == "5 stars"
   second.click("Packs")
   expect second.name_of(css("a[href='?pack=2'] .rating")) == "2 of 3 stars"
   second.click(css("a[href='?pack=1']"))
   expect drawn_at(second, :crown) == (0, 0)
   second.back()
-  expect second.texts(css(".tally")) == ["5 of 5 packed"]
+  expect tally(second) == "5 of 5 packed"
 }
 
 test "nonsense in the address or in storage leads to the first pack" with test_tabs {
   tab = open_blank_tab()
   for name in ["progress", "latest", "pack/1", "stars/1"] { tab.store(:local, name, "[nonsense") }
   tab.visit("/?pack={each("0", "501", "crown")}")
-  expect tab.address() == "/?pack=1" and tab.texts(css(".tally")) == ["3 of 4 packed"]
+  expect tab.address() == "/?pack=1" and tally(tab) == "3 of 4 packed"
 }
 
 test "a plain address that names no pack opens the latest, with no news" with test_tabs {

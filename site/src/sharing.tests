@@ -1,14 +1,13 @@
 // Links, as a player meets them.
-import test_tabs { BrowserTab, becomes_true, css, open_blank_tab, open_tab }
-import url
+import test_tabs { BrowserTab, css, open_tab }
 import ./copying { Copier }
 import ./fixtures { bag_of, piece }
 import ./hints
 import ./links
 import ./pieces { Piece }
 import ./playing {
-  all_saved, card, drawn_at, handle, in_hand, news, open_with, packing, solve_first_pack, tally,
-  walk_home,
+  address_of, all_saved, card, drawn_at, handle, in_hand, link_to, news, open_sized, open_with,
+  packing, share, solve_first_pack, tally, walk_home,
 }
 import ./progress { Attempt }
 import ./quests { Quest }
@@ -17,25 +16,6 @@ with test_tabs
 
 const taken_up = "You take up the packing from the link."
 const damaged = "That link is damaged."
-
-fn link_to(number: Int, pieces: [Piece], had_hint: Bool = false) -> Text {
-  "/?pack={number}&bag={links.code_for(Attempt { pieces, had_hint })}"
-}
-
-// What follows the site's name in a whole link.
-fn address_of(link: Str) -> Text {
-  parts = url.parse(link) else panic("it isn't a link")
-  expect link.starts_with("http")
-  "{parts.path}?{parts.query else ""}"
-}
-
-fn share(tab: BrowserTab) -> Text {
-  tab.click("Share")
-  expect becomes_true(2s, () => news(tab) == "Link copied.")
-  address = address_of(tab.copied() else panic("nothing was copied"))
-  expect address.starts_with(tab.address()) and address.size <= tab.address().size + 250
-  address
-}
 
 fn open_fresh(address: Str) -> BrowserTab { open_tab(address, browser: "fresh") }
 
@@ -127,9 +107,7 @@ test "a solved link earns its stars only by the walk, and Start over gives the b
 
 test "on a narrow phone, Share puts back what's held, and shares the bag and not the preview" {
   set_time_limit(120s)
-  tab = open_blank_tab()
-  tab.resize(320, 640)
-  tab.visit("/?pack=33")
+  tab = open_sized(33, 320, 640)
   handle(tab, :crown, "right")
   expect in_hand(tab) == "Crown"
   link = share(tab)

@@ -1,24 +1,14 @@
 // Swipes that are meant to scroll, and change nothing.
 import random { Rng }
-import test_tabs { BrowserTab, css, open_blank_tab }
+import test_tabs { BrowserTab, css, open_tab }
 import ./items { Item }
-import ./links
-import ./playing { drawn_at, handle, in_hand, news, packing, tally }
+import ./playing { drawn_at, handle, in_hand, link_to, news, open_sized, tally }
 import ./pointer { Pixels }
-import ./progress { Attempt }
 import ./quests { Quest }
 
 with test_tabs
 
 const whole_page = css(".page")
-
-fn open_touch(number: Int, width: Int, height: Int) -> BrowserTab {
-  tab = open_blank_tab()
-  tab.add_touch_screen()
-  tab.resize(width, height)
-  tab.visit("/?pack={number}")
-  tab
-}
 
 // Points are measured from the window's top left corner, so that no step scrolls to its target.
 fn at(x: F64, y: F64) -> Pixels { Pixels { x, y } }
@@ -51,7 +41,7 @@ fn swipe(tab: BrowserTab, from: Pixels, x: F64, y: F64) {
 const gold = "#pack .tag[data-item=gold]"
 
 test "on a phone on its side, a swipe on the scenery scrolls, and the gold stays in the hand" {
-  tab = open_touch(2, 740, 340)
+  tab = open_sized(2, 740, 340, has_touch: true)
   tap(tab, middle(tab, gold))
   expect in_hand(tab) == "Gold" and scrolled(tab) == 0.0
   swipe(tab, at(80, 320), 0, -100)
@@ -60,7 +50,7 @@ test "on a phone on its side, a swipe on the scenery scrolls, and the gold stays
 }
 
 test "on a short phone, a swipe on the scenery scrolls down to Walk home" {
-  tab = open_touch(2, 390, 664)
+  tab = open_sized(2, 390, 664, has_touch: true)
   expect middle(tab, ".walk").y > 664.0
   swipe(tab, at(30, middle(tab, "#pack").y), 0, -100)
   walk = tab.bounding_box("Walk home")
@@ -69,7 +59,7 @@ test "on a short phone, a swipe on the scenery scrolls down to Walk home" {
 
 test "a finger that drags the gold from the pack to the scenery takes it out" {
   (width, height) = each((740, 340), (390, 664))
-  tab = open_touch(2, width, height)
+  tab = open_sized(2, width, height, has_touch: true)
   touch(tab, middle(tab, gold))
   slide(tab, at(30, 170))
   tab.finger_up()
@@ -123,7 +113,7 @@ fn scroll_to_top(tab: BrowserTab) {
 test "any swipe from the scenery scrolls as it would elsewhere, and changes nothing" {
   set_time_limit(240s)
   ((width, height), is_holding) = (each((740, 380), (390, 600), (1024, 400)), each(false, true))
-  tab = open_touch(3, width, height)
+  tab = open_sized(3, width, height, has_touch: true)
   prepare(tab, is_holding)
   before = situation(tab)
   var rng = random.new(width)
@@ -140,8 +130,7 @@ test "any swipe from the scenery scrolls as it would elsewhere, and changes noth
 
 test "no mouse drag that stays on the scenery changes the bag, the hand or the news" {
   set_time_limit(120s)
-  tab = open_blank_tab()
-  tab.visit("/?pack=3")
+  tab = open_tab("/?pack=3")
   prepare(tab, each(false, true))
 
   // Hovering aims a held thing, so each look is with the mouse in the same place.
@@ -162,7 +151,7 @@ test "no mouse drag that stays on the scenery changes the bag, the hand or the n
 }
 
 test "a tap on the scenery puts back what's held, or drops it if it's just beside the pack" {
-  tab = open_touch(2, 390, 750)
+  tab = open_sized(2, 390, 750, has_touch: true)
   cells = tab.bounding_box(css("#pack .cells"))
   tap(tab, middle(tab, gold))
   tap(tab, at(20, cells.y + 20.0))
@@ -174,8 +163,7 @@ test "a tap on the scenery puts back what's held, or drops it if it's just besid
 }
 
 test "a mouse that's dragged from the scenery onto the pack drops what's held, or takes it away" {
-  tab = open_blank_tab()
-  tab.visit("/?pack=2")
+  tab = open_tab("/?pack=2")
   for is_away in [false, true] {
     tab.click("Gold")
     tab.point_at(css("#pack"), 5, 200)
@@ -188,7 +176,7 @@ test "a mouse that's dragged from the scenery onto the pack drops what's held, o
 }
 
 test "scrolling the cards keeps Check's answer" {
-  tab = open_touch(26, 390, 750)
+  tab = open_sized(26, 390, 750, has_touch: true)
   tab.tap("Check")
   first = middle(tab, "#card-crown")
   swipe(tab, at(300, first.y), -200, 0)
@@ -197,7 +185,7 @@ test "scrolling the cards keeps Check's answer" {
 }
 
 test "scrolling the cards keeps what's held, and a tap still picks a card" {
-  tab = open_touch(1, 390, 750)
+  tab = open_sized(1, 390, 750, has_touch: true)
   tap(tab, middle(tab, "#pack .piece[data-item=blanket]"))
   tab.tap("rolled")
   crown = middle(tab, "#card-crown")
@@ -233,9 +221,9 @@ fn cards_in_view(tab: BrowserTab) -> List<Pixels> {
 test "however the cards are scrolled, nothing else changes, even for a moment" {
   set_time_limit(240s)
   ((width, height), is_holding) = (each(sizes), each(false, true))
-  tab = open_touch(26, width, height)
+  tab = open_sized(26, width, height, has_touch: true)
   bag = Quest(26).start.stuffing(:ingot, :pot) else panic("the pot is packed, and empty")
-  tab.visit("/?pack=26&bag={links.code_for(Attempt { pieces: bag.pieces, had_hint: false })}")
+  tab.visit(link_to(26, bag.pieces))
   tab.tap("Check")
   if is_holding { handle(tab, :pot, "r up left") }
   before = situation(tab)
@@ -262,7 +250,7 @@ test "however the cards are scrolled, nothing else changes, even for a moment" {
 test "a swipe across the cards lifts one, and a drag to the pack packs it" {
   set_time_limit(120s)
   (width, height) = each(sizes)
-  tab = open_touch(26, width, height)
+  tab = open_sized(26, width, height, has_touch: true)
   tab.tap("Tip out")
   tab.tap("Pot")
   crown = middle(tab, "#card-crown")
@@ -275,9 +263,7 @@ test "a swipe across the cards lifts one, and a drag to the pack packs it" {
 }
 
 test "the wheel only scrolls the cards too" {
-  tab = open_blank_tab()
-  tab.resize(1200, 480)
-  tab.visit("/?pack=26")
+  tab = open_sized(26, 1200, 480)
   tab.hover("Mail shirt")
   handle(tab, :pot, "r up left")
   (before, crown) = (situation(tab), middle(tab, "#card-crown"))

@@ -1,6 +1,6 @@
 // Tabs on different packs, which save at the same moment.
-import test_tabs { BrowserTab, becomes_true, css, open_blank_tab, open_tab }
-import ./playing { all_saved, handle, in_hand, news, packing, solve_first_pack, tally, walk_home }
+import test_tabs { BrowserTab, css, open_blank_tab, open_tab }
+import ./playing { all_saved, handle, in_hand, packing, share, solve_first_pack, tally, walk_home }
 
 with test_tabs
 
@@ -75,11 +75,9 @@ fn carry_out(tab: BrowserTab, deed: Deed) {
 // The pack's packing and hint, as its link has them, and its best stars.
 fn kept(tab: BrowserTab, number: Int) -> (Text, Text) {
   tab.visit("/?pack={number}")
-  tab.click("Share")
-  expect becomes_true(2s, () => news(tab) == "Link copied.")
-  code = tab.copied()?.cut_text("&bag=").1 else panic("no link was copied")
+  link = share(tab)
   tab.click("Packs")
-  (code, tab.name_of(css("a[href='?pack={number}'] .rating")))
+  (link, tab.name_of(css("a[href='?pack={number}'] .rating")))
 }
 
 test "whatever is done in one pack, and however late it's saved, another pack loses nothing" {
@@ -103,7 +101,7 @@ test "whatever is done in one pack, and however late it's saved, another pack lo
   handle(tab, :bottle, "left")
   shown = packing(tab)
   first = kept(open_tab("/?pack=1"), 1)
-  expect first.0.starts_with("0104") and first.1 == "2 of 3 stars"
+  expect first.0.starts_with("/?pack=1&bag=0104") and first.1 == "2 of 3 stars"
 
   other.deliver(tab)
   expect packing(tab) == shown and in_hand(tab) == "Bottle"

@@ -1,25 +1,18 @@
-import test_tabs { BrowserTab, css, open_blank_tab }
+import test_tabs { BrowserTab, css }
 import ../bags { Bag }
+import ../items { Item }
 import ../loads { Loads }
-import ../playing { handle }
+import ../playing { handle, open_sized }
 import ../quests { Quest }
 
 with test_tabs
 
 const figure = css("#pack .arrow text")
 
-fn open_phone(number: Int, width: Int, height: Int) -> BrowserTab {
-  tab = open_blank_tab()
-  tab.add_touch_screen()
-  tab.resize(width, height)
-  tab.visit("/?pack={number}")
-  tab
-}
-
 fn amounts(tab: BrowserTab) -> List<Text> { tab.texts(figure).sorted() }
 
 test "a phone shows the amounts onto the held bread and from it, until it's put back" {
-  tab = open_phone(12, 390, 800)
+  tab = open_sized(12, 390, 800, has_touch: true)
   expect amounts(tab).is_empty()
   tab.tap("Bread")
   expect amounts(tab) == ["1.5", "2.9", "3.4"]
@@ -32,7 +25,7 @@ test "a phone shows the amounts onto the held bread and from it, until it's put 
 }
 
 test "a phone's amounts follow the preview, and there are none for contents" {
-  tab = open_phone(3, 390, 800)
+  tab = open_sized(3, 390, 800, has_touch: true)
   tab.tap("Crown")
   expect amounts(tab).is_empty()
   handle(tab, :bottle, "right")
@@ -51,7 +44,7 @@ test "a phone's amounts follow the preview, and there are none for contents" {
 }
 
 test "a wider screen shows each amount once, and the same whatever is held" {
-  tab = open_phone(12, each(481, 1280), 800)
+  tab = open_sized(12, each(481, 1280), 800, has_touch: true)
   (figures, boxes) = (tab.texts(figure), tab.bounding_boxes(css("#pack .arrow")))
   expect figures.size == Loads(Quest(12).start).presses.size
   tab.tap("Bread")
@@ -71,7 +64,7 @@ fn amounts_for(item: Item, bag: Bag) -> List<Text> {
 test "whatever is held on a phone, just its amounts show, large and clear of all else" {
   set_time_limit(120s)
   (number, (width, height)) = (each(2, 12, 19), each((320, 568), (390, 800), (480, 900)))
-  tab = open_phone(number, width, height)
+  tab = open_sized(number, width, height, has_touch: true)
   bag = Quest(number).start
   for piece in bag.pieces {
     tab.tap(piece.item().label)

@@ -51,9 +51,9 @@ test "undoing Start over brings back the packing, and the hint that it cleared" 
   for _ in 0..3 { tab.click("Hint") }
   expect walk_home(tab) == "Everything is home: 2 of 3 stars"
   tab.click("Start over")
-  expect tab.texts(css(".tally")) == ["3 of 4 packed"]
+  expect tally(tab) == "3 of 4 packed"
   tab.click("Undo")
-  expect tab.texts(css(".tally")) == ["4 of 4 packed"]
+  expect tally(tab) == "4 of 4 packed"
   if each(false, true) { tab.reload() }
   expect walk_home(tab) == "Everything is home: 2 of 3 stars"
   tab.click("Start over")
@@ -98,7 +98,7 @@ test "a hint that Undo brings back in one tab counts in another" {
   for _ in 0..3 { second.click("Hint") }
   _ = walk_home(first)
   first.click("Start over")
-  expect second.texts(css(".tally")) == ["3 of 4 packed"] and second.is_disabled("Undo")
+  expect tally(second) == "3 of 4 packed" and second.is_disabled("Undo")
   first.click("Undo")
   expect walk_home(second) == "Everything is home: 2 of 3 stars"
 }

@@ -1,16 +1,9 @@
-import test_tabs { BrowserTab, css, open_blank_tab }
-import ../playing { news }
+import test_tabs { BrowserTab, css }
+import ../playing { news, open_sized, tally }
 
 with test_tabs
 
 const buttons = css(".actions button")
-
-fn open_sized(number: Int, width: Int, height: Int) -> BrowserTab {
-  tab = open_blank_tab()
-  tab.resize(width, height)
-  tab.visit("/?pack={number}")
-  tab
-}
 
 // The news is whole, between the pack and the hand bar, and nothing spills out of the bar.
 fn expect_readable(tab: BrowserTab) {
@@ -50,5 +43,5 @@ test "a long list can be read whole, and Hint takes out just what's on it" {
   expect news(tab).starts_with("You take out {list}")
   expect_readable(tab)
   for _ in 0..tab.count(css(".belonging:not(.packed)")) { tab.click("Hint") }
-  expect tab.texts(css(".tally")) == ["13 of 13 packed"] and tab.is_disabled("Hint")
+  expect tally(tab) == "13 of 13 packed" and tab.is_disabled("Hint")
 }
