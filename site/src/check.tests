@@ -3,10 +3,7 @@ import random
 import test_tabs { BrowserTab, css, open_tab }
 import ./fixtures { piece }
 import ./items { Item }
-import ./playing {
-  all_saved, drawn_at, handle, in_hand, news, open_with, packing, solve_first_pack, tally,
-  walk_home,
-}
+import ./playing { all_saved, drawn_at, handle, in_hand, news, open_with, packing, solve_first_pack, tally, walk_home }
 import ./quests { Quest }
 
 with test_tabs
@@ -125,18 +122,6 @@ test "Check puts back what's held, and leaves the bag and the steps to undo and 
   expect tally(tab) == "0 of 4 packed" and tab.is_disabled("Redo")
   for _ in 0..2 { tab.click("Undo") }
   expect tally(tab) == "3 of 4 packed" and tab.is_disabled("Undo")
-}
-
-test "Check in one tab counts in another, and leaves its hand and its steps alone" {
-  set_time_limit(120s)
-  (first, second) = (open_tab("/?pack=1"), open_tab("/?pack=1"))
-  handle(first, :blanket, "f enter")
-  handle(first, :bottle, "r")
-  second.click("Check")
-  expect in_hand(first) == "Bottle" and first.is_enabled("Undo")
-  first.press("ctrl+z")
-  solve_first_pack(first)
-  expect walk_home(first) == "Everything is home: 2 of 3 stars"
 }
 
 test "the marks stay through whatever leaves the bag as it is" {

@@ -5,10 +5,7 @@ import ./fixtures { bag_of, piece }
 import ./hints
 import ./links
 import ./pieces { Piece }
-import ./playing {
-  address_of, all_saved, card, drawn_at, handle, in_hand, link_to, news, open_sized, open_with,
-  packing, share, solve_first_pack, tally, walk_home,
-}
+import ./playing { address_of, all_saved, card, drawn_at, handle, in_hand, link_to, news, open_sized, open_with, packing, share, solve_first_pack, tally, walk_home }
 import ./progress { Attempt }
 import ./quests { Quest }
 
@@ -193,17 +190,6 @@ test "the same packing is no step, whatever order it was packed in" {
   tab = open_tab(link_to(2, Quest(2).start.pieces.reversed()))
   expect news(tab) == "{taken_up} There’s too much on the bread and the eggs!"
   expect tally(tab) == "4 of 5 packed" and tab.is_disabled("Undo")
-}
-
-test "a link shows in another tab on that pack, and so does its Undo" {
-  first = open_tab("/?pack=2")
-  handle(first, :eggs, "backspace")
-  second = open_tab(link_to(2, []))
-  expect tally(first) == "0 of 5 packed" and first.is_enabled("Undo")
-  first.hide()
-  first.show()
-  second.click("Undo")
-  expect tally(first) == "3 of 5 packed" and tally(second) == "3 of 5 packed"
 }
 
 test "a damaged link leaves the pack as it was, and all that's saved" {

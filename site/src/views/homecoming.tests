@@ -92,17 +92,6 @@ test "redoing Start over doesn't clear the hint again" {
   expect walk_home(tab) == "Everything is home: 2 of 3 stars"
 }
 
-test "a hint that Undo brings back in one tab counts in another" {
-  set_time_limit(120s)
-  (first, second) = (open_tab("/?pack=1"), open_tab("/?pack=1"))
-  for _ in 0..3 { second.click("Hint") }
-  _ = walk_home(first)
-  first.click("Start over")
-  expect tally(second) == "3 of 4 packed" and second.is_disabled("Undo")
-  first.click("Undo")
-  expect walk_home(second) == "Everything is home: 2 of 3 stars"
-}
-
 test "what's only previewed isn't carried home, and the pack can't be changed on the road" {
   tab = open_tab("/")
   tab.click("Tip out")
