@@ -1,7 +1,7 @@
 import test_tabs { css, open_tab }
 import ./items { Form, Item }
 import ./pieces { Piece }
-import ./playing { drawn_at, handle, open_sized, open_with }
+import ./playing { handle, open_with }
 import ./quests { Quest }
 
 with test_tabs
@@ -33,17 +33,6 @@ test "weight that's split is shown as an arrow over each support" {
   }
 }
 
-test "the largest pack fits a phone, and a card can be dragged up into it" {
-  tab = open_sized(12, 360, 740, has_touch: true)
-  expect not tab.overflows_horizontally(css("html"))
-
-  tab.tap("Tip out")
-  tab.finger_down("Crown", 50, 30)
-  tab.finger_move(css("#pack svg"), 150, 300)
-  tab.finger_up()
-  expect drawn_at(tab, :crown) == (0, 4)
-}
-
 test "a turned piece's tile and picture are drawn turned" {
   tab = open_tab("/")
   tab.click("Tip out")
@@ -60,22 +49,6 @@ test "a turned piece's tile and picture are drawn turned" {
 test "the page survives random use" {
   set_time_limit(120s)
   open_tab("/?pack={each(3, 12)}").run_random_steps(60)
-}
-
-test "on a tablet, a finger scrolls the cards upward and drags one sideways" {
-  tab = open_tab("/?pack=12")
-  tab.resize(1024, 600)
-  tab.tap("Tip out")
-  tab.finger_down("Crown", 50, 30)
-  tab.finger_move(css("#pack svg"), 150, 100)
-  tab.finger_up()
-  expect drawn_at(tab, :crown) == (0, 4)
-
-  top = tab.bounding_box("Blanket").y
-  tab.finger_down("Blanket", 50, 60)
-  tab.finger_move("Blanket", 50, -60)
-  tab.finger_up()
-  expect tab.bounding_box("Blanket").y < top and drawn_at(tab, :blanket) is none
 }
 
 test "each kind of holder is drawn with its contents" {

@@ -1,11 +1,13 @@
+// Playing by mouse, and the rules that a finger shares with it. touch.tests has the rest.
 import random { Rng }
 import test_tabs { BrowserTab, css, open_tab }
 import ./bags { Bag }
 import ./hands { Hand }
 import ./items { Item }
 import ./pieces { Piece }
-import ./playing { card, drawn_at, handle, in_hand, news, packing, tally }
+import ./playing { card, drawn_at, handle, in_hand, news, open_sized, packing, tally }
 import ./quests { Quest }
+import ./scrolling { middle, point_on_scenery, prepare, situation, whole_page }
 
 with test_tabs
 
@@ -128,40 +130,6 @@ test "Escape in the middle of a drag leaves the pack as it was" {
   expect tab.count(css(".dragged")) == 0
   tab.pointer_up()
   expect drawn_at(tab, :blanket) == (1, 1)
-}
-
-test "an interrupted touch changes nothing, and a second finger is ignored" {
-  tab = open_tab("/")
-  tab.finger_down(pack, 200, 200)
-  tab.finger_move(pack, 100, 200)
-  expect drawn_at(tab, :blanket) == (0, 1)
-  tab.cancel_touch()
-  expect drawn_at(tab, :blanket) == (1, 1)
-
-  tab.finger_down(pack, 200, 200)
-  tab.finger_down(pack, 50, 350, finger: 2)
-  tab.finger_up(finger: 2)
-  tab.finger_move(pack, 300, 200)
-  tab.finger_up()
-  expect drawn_at(tab, :blanket) == (2, 1) and drawn_at(tab, :flail) == (0, 3)
-}
-
-test "a finger taps a card, a form and then the pack" {
-  tab = open_tab("/")
-  tab.tap("Tip out")
-  tab.tap("Crown")
-  tab.tap("unhinged")
-  tab.finger_down(pack, 200, 100)
-  tab.finger_up()
-  expect drawn_at(tab, :crown) == (0, 1) and card(tab, :crown) == "weighs 6 · bears 3, packed"
-}
-
-test "an unsteady tap on a card picks its thing up, and doesn't take it out" {
-  tab = open_tab("/")
-  tab.finger_down("Blanket", 50, 30)
-  tab.finger_move("Blanket", 59, 30)
-  tab.finger_up()
-  expect drawn_at(tab, :blanket) == (1, 1) and tab.attribute("Blanket", "aria-pressed") == "true"
 }
 
 test "no stroke from a card changes the pack, unless it gets there" {
@@ -382,4 +350,48 @@ test "a miss keeps what was held before the press, and changes neither the bag n
   expect packing(tab) == opening and tab.is_disabled("Undo")
   for _ in 0..2 { tab.click("Redo") }
   expect tally(tab) == "0 of 4 packed" and tab.is_disabled("Redo")
+}
+
+test "no mouse drag that stays on the scenery changes the bag, the hand or the news" {
+  set_time_limit(120s)
+  tab = open_tab("/?pack=3")
+  prepare(tab, each(false, true))
+
+  // Hovering aims a held thing, so each look is with the mouse in the same place.
+  tab.hover(css(".brief h2"))
+  before = situation(tab)
+  var rng = random.new(1)
+  for i in 0..12 {
+    (from, by) =
+      (point_on_scenery(tab, i % 2 == 0, edit rng), point_on_scenery(tab, i % 2 == 0, edit rng))
+    tab.point_at(whole_page, from.x, from.y)
+    tab.pointer_down()
+    tab.point_at(whole_page, by.x, by.y)
+    tab.point_at(whole_page, if i % 2 == 0 { 5.0 } else { by.x + 60.0 }, by.y - 30.0)
+    tab.pointer_up()
+    tab.hover(css(".brief h2"))
+    expect situation(tab) == before
+  }
+}
+
+test "a mouse that's dragged from the scenery onto the pack drops what's held, or takes it away" {
+  tab = open_tab("/?pack=2")
+  for is_away in [false, true] {
+    tab.click("Gold")
+    tab.point_at(css("#pack"), 5, 200)
+    tab.pointer_down()
+    tab.point_at(css("#pack svg"), 300, -50)
+    if is_away { tab.point_at(css("#pack"), 5, 100) }
+    tab.pointer_up()
+    expect drawn_at(tab, :gold) == (if is_away { none } else { (2, 0) })
+  }
+}
+
+test "the wheel only scrolls the cards too" {
+  tab = open_sized(26, 1200, 480)
+  tab.hover("Mail shirt")
+  handle(tab, :pot, "r up left")
+  (before, crown) = (situation(tab), middle(tab, "#card-crown"))
+  tab.scroll_by("Mail shirt", 0, 100)
+  expect middle(tab, "#card-crown") != crown and situation(tab) == before
 }

@@ -1,22 +1,15 @@
-// Swipes that are meant to scroll, and change nothing.
-import random { Rng }
+// Playing by finger: taps, drags, and swipes that are meant to scroll and change nothing.
+import random
 import test_tabs { BrowserTab, css, open_tab }
-import ./items { Item }
-import ./playing { drawn_at, handle, in_hand, link_to, news, open_sized, tally }
+import ./playing { card, drawn_at, handle, in_hand, link_to, news, open_sized, tally }
 import ./pointer { Pixels }
 import ./quests { Quest }
+import ./scrolling { at, middle, point_on_scenery, prepare, situation, whole_page }
 
 with test_tabs
 
-const whole_page = css(".page")
-
-// Points are measured from the window's top left corner, so that no step scrolls to its target.
-fn at(x: F64, y: F64) -> Pixels { Pixels { x, y } }
-
-fn middle(tab: BrowserTab, selector: Str) -> Pixels {
-  box = tab.bounding_box(css(selector))
-  at(box.x + box.width / 2.0, box.y + box.height / 2.0)
-}
+const pack = css("#pack svg")
+const gold = "#pack .tag[data-item=gold]"
 
 fn scrolled(tab: BrowserTab) -> F64 { -tab.bounding_box(whole_page).y }
 
@@ -38,7 +31,66 @@ fn swipe(tab: BrowserTab, from: Pixels, x: F64, y: F64) {
   tab.finger_up()
 }
 
-const gold = "#pack .tag[data-item=gold]"
+test "a finger taps a card, a form and then the pack" {
+  tab = open_tab("/")
+  tab.tap("Tip out")
+  tab.tap("Crown")
+  tab.tap("unhinged")
+  tab.finger_down(pack, 200, 100)
+  tab.finger_up()
+  expect drawn_at(tab, :crown) == (0, 1) and card(tab, :crown) == "weighs 6 · bears 3, packed"
+}
+
+test "an unsteady tap on a card picks its thing up, and doesn't take it out" {
+  tab = open_tab("/")
+  tab.finger_down("Blanket", 50, 30)
+  tab.finger_move("Blanket", 59, 30)
+  tab.finger_up()
+  expect drawn_at(tab, :blanket) == (1, 1) and tab.attribute("Blanket", "aria-pressed") == "true"
+}
+
+test "an interrupted touch changes nothing, and a second finger is ignored" {
+  tab = open_tab("/")
+  tab.finger_down(pack, 200, 200)
+  tab.finger_move(pack, 100, 200)
+  expect drawn_at(tab, :blanket) == (0, 1)
+  tab.cancel_touch()
+  expect drawn_at(tab, :blanket) == (1, 1)
+
+  tab.finger_down(pack, 200, 200)
+  tab.finger_down(pack, 50, 350, finger: 2)
+  tab.finger_up(finger: 2)
+  tab.finger_move(pack, 300, 200)
+  tab.finger_up()
+  expect drawn_at(tab, :blanket) == (2, 1) and drawn_at(tab, :flail) == (0, 3)
+}
+
+test "the largest pack fits a phone, and a card can be dragged up into it" {
+  tab = open_sized(12, 360, 740, has_touch: true)
+  expect not tab.overflows_horizontally(css("html"))
+
+  tab.tap("Tip out")
+  tab.finger_down("Crown", 50, 30)
+  tab.finger_move(pack, 150, 300)
+  tab.finger_up()
+  expect drawn_at(tab, :crown) == (0, 4)
+}
+
+test "on a tablet, a finger scrolls the cards upward and drags one sideways" {
+  tab = open_tab("/?pack=12")
+  tab.resize(1024, 600)
+  tab.tap("Tip out")
+  tab.finger_down("Crown", 50, 30)
+  tab.finger_move(pack, 150, 100)
+  tab.finger_up()
+  expect drawn_at(tab, :crown) == (0, 4)
+
+  top = tab.bounding_box("Blanket").y
+  tab.finger_down("Blanket", 50, 60)
+  tab.finger_move("Blanket", 50, -60)
+  tab.finger_up()
+  expect tab.bounding_box("Blanket").y < top and drawn_at(tab, :blanket) is none
+}
 
 test "on a phone on its side, a swipe on the scenery scrolls, and the gold stays in the hand" {
   tab = open_sized(2, 740, 340, has_touch: true)
@@ -67,44 +119,6 @@ test "a finger that drags the gold from the pack to the scenery takes it out" {
   expect scrolled(tab) == 0.0
 }
 
-// The bag, the news, and the hand with its form, turn, contents and aim.
-fn situation(tab: BrowserTab) -> List<Text?> {
-  var seen: List<Text?> = [tab.screen(), in_hand(tab)]
-  for item in Item.all {
-    for (selector, name) in [
-      ("#pack .piece[data-item={item.name}]", "style"),
-      ("#card-{item.name} .art", "transform"),
-    ] {
-      if tab.is_visible(css(selector)) { seen.push(tab.attribute(css(selector), name)) }
-    }
-  }
-
-  seen
-}
-
-// Leaves Check's answer in the news of pack 3. Or leaves the boot in the hand, turned, with the
-// bottle in it, and aimed away from where it lies.
-fn prepare(tab: BrowserTab, is_holding: Bool) {
-  handle(tab, :bottle, "right enter")
-  handle(tab, :rope, "backspace")
-  tab.press_in("Check", "enter")
-  if is_holding { handle(tab, :boot, "r left") }
-  expect tab.is_visible("in the boot") and (in_hand(tab) == "Boot") == is_holding
-}
-
-// Half of these are in the sky just beside the pack, over a pocket.
-fn point_on_scenery(tab: BrowserTab, is_left: Bool, edit rng: Rng) -> Pixels {
-  (box, cells) = (tab.bounding_box(css("#pack")), tab.bounding_box(css("#pack .cells")))
-  cell = cells.width / 4.0
-  (gap, y) = if rng.below(2) == 0 {
-    (cell * 0.55, cells.y + cell * (0.2 + 1.2 * rng.float()))
-  } else {
-    (cell + rng.float() * (cells.x - box.x - cell - 2.0), cells.y + cells.height * rng.float())
-  }
-
-  at(if is_left { cells.x - gap } else { cells.x + cells.width + gap }, y)
-}
-
 fn scroll_to_top(tab: BrowserTab) {
   for button in ["Share", "Packs"] { tab.focus(button) }
   expect scrolled(tab) < 20.0
@@ -128,28 +142,6 @@ test "any swipe from the scenery scrolls as it would elsewhere, and changes noth
   }
 }
 
-test "no mouse drag that stays on the scenery changes the bag, the hand or the news" {
-  set_time_limit(120s)
-  tab = open_tab("/?pack=3")
-  prepare(tab, each(false, true))
-
-  // Hovering aims a held thing, so each look is with the mouse in the same place.
-  tab.hover(css(".brief h2"))
-  before = situation(tab)
-  var rng = random.new(1)
-  for i in 0..12 {
-    (from, by) =
-      (point_on_scenery(tab, i % 2 == 0, edit rng), point_on_scenery(tab, i % 2 == 0, edit rng))
-    tab.point_at(whole_page, from.x, from.y)
-    tab.pointer_down()
-    tab.point_at(whole_page, by.x, by.y)
-    tab.point_at(whole_page, if i % 2 == 0 { 5.0 } else { by.x + 60.0 }, by.y - 30.0)
-    tab.pointer_up()
-    tab.hover(css(".brief h2"))
-    expect situation(tab) == before
-  }
-}
-
 test "a tap on the scenery puts back what's held, or drops it if it's just beside the pack" {
   tab = open_sized(2, 390, 750, has_touch: true)
   cells = tab.bounding_box(css("#pack .cells"))
@@ -160,19 +152,6 @@ test "a tap on the scenery puts back what's held, or drops it if it's just besid
   tap(tab, middle(tab, gold))
   tap(tab, at(cells.x + cells.width * 1.14, cells.y + 20.0))
   expect news(tab).starts_with("You pack the gold.") and drawn_at(tab, :gold) == (2, 0)
-}
-
-test "a mouse that's dragged from the scenery onto the pack drops what's held, or takes it away" {
-  tab = open_tab("/?pack=2")
-  for is_away in [false, true] {
-    tab.click("Gold")
-    tab.point_at(css("#pack"), 5, 200)
-    tab.pointer_down()
-    tab.point_at(css("#pack svg"), 300, -50)
-    if is_away { tab.point_at(css("#pack"), 5, 100) }
-    tab.pointer_up()
-    expect drawn_at(tab, :gold) == (if is_away { none } else { (2, 0) })
-  }
 }
 
 test "scrolling the cards keeps Check's answer" {
@@ -260,13 +239,4 @@ test "a swipe across the cards lifts one, and a drag to the pack packs it" {
   slide(tab, middle(tab, "#pack .cells"))
   tab.finger_up()
   expect news(tab) == "You pack the crown." and in_hand(tab) is none
-}
-
-test "the wheel only scrolls the cards too" {
-  tab = open_sized(26, 1200, 480)
-  tab.hover("Mail shirt")
-  handle(tab, :pot, "r up left")
-  (before, crown) = (situation(tab), middle(tab, "#card-crown"))
-  tab.scroll_by("Mail shirt", 0, 100)
-  expect middle(tab, "#card-crown") != crown and situation(tab) == before
 }
