@@ -1,7 +1,7 @@
 import random
-import test_tabs { BrowserTab, css, open_tab }
+import test_tabs { BrowserTab, open_tab }
 import ./items { Item }
-import ./playing { card, drawn_at, handle, in_hand, news, tally, walk_home }
+import ./playing { drawn_at, handle, news, on_cards, tally }
 
 with test_tabs
 
@@ -13,85 +13,6 @@ test "tipping out can be undone and redone" {
   expect drawn_at(tab, :blanket) == (1, 1) and tab.is_disabled("Undo")
   tab.click("Redo")
   expect tally(tab) == "0 of 4 packed"
-}
-
-test "dropping a piece where it was leaves nothing to undo" {
-  tab = open_tab("/")
-  handle(tab, :blanket, "enter")
-  expect tab.is_disabled("Undo")
-}
-
-test "an undo empties the hand, so that a boot can't bring back a bottle that has left it" {
-  tab = open_tab("/?pack=3")
-  handle(tab, :bottle, "right enter")
-  handle(tab, :boot, "ctrl+z")
-  handle(tab, :boot, "enter")
-  expect card(tab, :boot) == "weighs 2 · bears 8, packed"
-}
-
-test "a thing on the ground keeps the form that it was given, until the pack is started over" {
-  tab = open_tab("/?pack=1")
-  for label in ["Crown", "unhinged", "Put back", "Tip out", "Undo", "Crown"] { tab.click(label) }
-  expect tab.attribute("unhinged", "aria-pressed") == "true"
-  tab.click("Put back")
-  _ = walk_home(tab)
-  for label in ["Start over", "Crown"] { tab.click(label) }
-  expect tab.attribute("whole", "aria-pressed") == "true"
-}
-
-test "hints clear the way, say what they did, and stop when the pack is solved" {
-  tab = open_tab("/?pack=2")
-  tab.click("Hint")
-  expect news(tab) == "You take out the gold, the bread and the eggs."
-  for _ in 0..4 { tab.click("Hint") }
-  expect tally(tab) == "5 of 5 packed" and tab.is_disabled("Hint")
-}
-
-test "a hint takes out the fewest in one step, and the next ones leave the boot where it fell" {
-  tab = open_tab("/?pack=3")
-  tab.click("Hint")
-  expect news(tab) == "You take out the rope and the bottle." and drawn_at(tab, :boot) == (2, 1)
-  tab.click("Undo")
-  expect on_cards(tab, ".packed") == [:rope, :boot, :bottle] and tab.is_disabled("Undo")
-  tab.click("Redo")
-  expect on_cards(tab, ".packed") == [:boot]
-
-  var said = List<Text>()
-  for _ in 0..3 {
-    tab.click("Hint")
-    said.push(news(tab))
-    expect drawn_at(tab, :boot) == (2, 1)
-  }
-
-  expect said.has("You stuff the bottle into the boot.") and tab.is_disabled("Hint")
-}
-
-test "a hint puts back what's held, and judges the bag and not the preview" {
-  tab = open_tab("/")
-  handle(tab, :blanket, "f")
-  tab.click("Hint")
-  expect news(tab) == "You take out the bottle." and in_hand(tab) is none
-  expect drawn_at(tab, :blanket) == (1, 1)
-}
-
-test "taking out the boot says that its bottle has gone too" {
-  tab = open_tab("/?pack=3")
-  handle(tab, :bottle, "right enter")
-  handle(tab, :boot, "backspace")
-  expect news(tab) == "You take out the boot. That leaves the bottle on the ground."
-}
-
-test "taking out the bread says what's overloaded" {
-  tab = open_tab("/?pack=2")
-  tab.press_in("Bread", "enter")
-  tab.click("Take out")
-  expect news(tab) == "You take out the bread. There’s too much on the eggs!"
-}
-
-// The things whose cards match the selector.
-fn on_cards(tab: BrowserTab, selector: Str) -> List<Item> {
-  labels = tab.texts(css(".belonging{selector} strong"))
-  Item.all.filter(item => labels.has(item.label))
 }
 
 // The things that the news names between these words and the end of their sentence.

@@ -98,3 +98,22 @@ pub fn share(tab: BrowserTab) -> Text {
   expect address.starts_with(tab.address()) and address.size <= tab.address().size + 250
   address
 }
+
+// The things that are marked, which have to be the same in the pack and on the cards.
+pub fn marks_shown(tab: BrowserTab) -> List<Item> {
+  in_pack = Item.all.filter(item => tab.count(css("#pack .mark[data-item={item.name}]")) == 1)
+  expect in_pack == Item.all.filter(item => tab.texts(css("#mark-{item.name}")) == ["take out"])
+  in_pack
+}
+
+// Presses the button, and returns the news.
+pub fn press(tab: BrowserTab, button: Str) -> Text {
+  tab.click(button)
+  news(tab)
+}
+
+// The things whose cards match the selector.
+pub fn on_cards(tab: BrowserTab, selector: Str) -> List<Item> {
+  labels = tab.texts(css(".belonging{selector} strong"))
+  Item.all.filter(item => labels.has(item.label))
+}

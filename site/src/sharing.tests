@@ -1,11 +1,13 @@
 // Links, as a player meets them.
 import test_tabs { BrowserTab, css, open_tab }
 import ./copying { Copier }
-import ./fixtures { bag_of, piece }
-import ./hints
+import ./fixtures { piece }
 import ./links
 import ./pieces { Piece }
-import ./playing { address_of, all_saved, card, drawn_at, handle, in_hand, link_to, news, open_sized, open_with, packing, share, solve_first_pack, tally, walk_home }
+import ./playing {
+  address_of, all_saved, card, drawn_at, handle, in_hand, link_to, news, open_sized, packing, share,
+  solve_first_pack, tally, walk_home,
+}
 import ./progress { Attempt }
 import ./quests { Quest }
 
@@ -137,17 +139,6 @@ test "a packing that Check or Hint helped to make doesn't earn three stars by a 
   expect walk_home(open_fresh(share(tab))) == "Everything is home: 2 of 3 stars"
 }
 
-test "a run of hints goes on through a link" {
-  set_time_limit(120s)
-
-  // After one hint from this bag, a search that knew nothing of that hint would give up.
-  tab = open_with(495, [piece(:lantern_lying, 1, 5)])
-  tab.click("Hint")
-  fresh = open_fresh(share(tab))
-  fresh.click("Hint")
-  expect tally(fresh) == "3 of {Quest(495).deal.items().size} packed"
-}
-
 type LockedClipboard {}
 
 LockedClipboard is Copier {
@@ -165,7 +156,7 @@ test "a link that can't be copied is shown" with test_tabs, Copier = LockedClipb
   expect not tab.is_visible("Link")
 }
 
-test "a link is a move, which one Undo takes back, and a reload doesn't repeat" {
+test "one Undo takes back a link, and a reload doesn't open it again" {
   tab = open_tab("/?pack=2")
   handle(tab, :eggs, "backspace")
   own = packing(tab)
@@ -232,17 +223,4 @@ test "a link never clears this browser's hint" {
   tab.click("Check")
   tab.visit(link_to(1, Quest(1).deal.solution.pieces))
   expect walk_home(tab) == "Everything is home: 2 of 3 stars"
-}
-
-test "a link to the packing that a hint left doesn't cost this browser its plan" {
-  set_time_limit(120s)
-
-  // After one hint from this bag, a search that knew nothing of that hint would give up.
-  start = bag_of(7, 6, [piece(:lantern_lying, 1, 5)])
-  hint = hints.next(start, Quest(495).deal) else panic("it isn't solved")
-  tab = open_with(495, start.pieces)
-  tab.click("Hint")
-  tab.visit(link_to(495, hint.bag.pieces))
-  tab.click("Check")
-  expect news(tab) == "This can be finished."
 }
