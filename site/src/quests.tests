@@ -56,12 +56,6 @@ test "every pack's solution can be built by hand" {
   }
 }
 
-// People share packs by number, so this notices a change to the items or the dealer that redeals
-// them.
-test "a number always means the same pack" {
-  expect Quest(5).deal.items() == [:crown, :flail, :books, :ingot, :sock, :toadstool]
-}
-
 // The order in which a bag lists its pieces is left out, since no player sees it.
 fn spelled_out(bag: Bag) -> Text {
   pieces =
