@@ -94,17 +94,13 @@ pub fn Timeline.start_over(edit self, take start: Bag) {
   @had_hint = false
 }
 
-// These two bring back a step's hint, and never clear one. They return false if there's no step to
-// take.
+// These two return false if there's no step to take.
 pub fn Timeline.undo(edit self) -> Bool {
   claim result == (old self).can_undo() and (result or @step() == (old self).step())
   claim if old @had_hint { @had_hint }
   claim @own == old @own
 
-  var step = @step()
-  if not @history.undo(edit step) { return false }
-  (@bag, @had_hint) = (step.bag, @had_hint or step.had_hint)
-  true
+  @take_step(:back)
 }
 
 pub fn Timeline.redo(edit self) -> Bool {
@@ -112,10 +108,21 @@ pub fn Timeline.redo(edit self) -> Bool {
   claim if old @had_hint { @had_hint }
   claim @own == old @own
 
+  @take_step(:forward)
+}
+
+type Direction = back | forward
+
+// A step brings back its hint, and never clears one that counts now.
+fn Timeline.take_step(edit self, direction: Direction) -> Bool {
   var step = @step()
-  if not @history.redo(edit step) { return false }
-  (@bag, @had_hint) = (step.bag, @had_hint or step.had_hint)
-  true
+  has_stepped = match direction {
+    :back => @history.undo(edit step)
+    :forward => @history.redo(edit step)
+  }
+
+  if has_stepped { (@bag, @had_hint) = (step.bag, @had_hint or step.had_hint) }
+  has_stepped
 }
 
 fn Timeline.step(self) -> Step { Step { bag: @bag, had_hint: @had_hint } }
