@@ -10,6 +10,9 @@ import ../items { Item }
 // `held` is highlighted, and `misfit` is drawn over the rest, as a piece that there's no room for.
 // `marked` has the things that are to be taken out.
 pub view Backpack(bag: Bag, held: Item? = none, misfit: Piece? = none, marked: [Item] = []) {
+  // The bag lists its pieces by how it was packed. In the cards' order, a packing is always drawn
+  // the same way, and a move or a preview doesn't shuffle the page's elements.
+  live pieces = bag.pieces.sorted_by(it => Int(it.item()))
   live borne = Loads(bag)
   live held_piece = if held is some(item) { bag.piece_of(item) } else { none }
   live held_presses = @borne.presses.filter(press => @held_piece is some(it) and press.touches(it))
@@ -19,7 +22,7 @@ pub view Backpack(bag: Bag, held: Item? = none, misfit: Piece? = none, marked: [
     viewBox="-85 -125 {bag.room.width * unit + 170} {bag.room.height * unit + 185}"
   >
     <Canvas room={bag.room}/>
-    for piece in bag.pieces.sorted_by(it => Int(it.item())) key piece.item() {
+    for piece in @pieces key piece.item() {
       <g
         class="piece"
         class.held={held == piece.item()}
@@ -35,7 +38,7 @@ pub view Backpack(bag: Bag, held: Item? = none, misfit: Piece? = none, marked: [
     for press in @borne.presses key (press.cell.x, press.cell.y) {
       <Arrow press={press} is_held={@held_presses.has(press)}/>
     }
-    for piece in bag.pieces.sorted_by(it => Int(it.item())) key piece.item() {
+    for piece in @pieces key piece.item() {
       <Tag
         piece={piece}
         load={@borne.reaching(piece.item())}

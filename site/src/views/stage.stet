@@ -9,6 +9,8 @@ import ./hand_bar { HandBar }
 import ./outlines { unit }
 import ./tiles { Tile }
 
+// The empty handler makes the pack follow a drag, even out of the window, so that letting go there
+// is heard. The moves themselves bubble up to the page.
 pub view Stage() {
   live misfit = if holding.preview is none { holding.hand?.snapped(game.bag.room) } else { none }
 
