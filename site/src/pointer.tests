@@ -5,7 +5,7 @@ import ./bags { Bag }
 import ./hands { Hand }
 import ./items { Item }
 import ./pieces { Piece }
-import ./playing { card, drawn_at, handle, in_hand, news, open_sized, packing, tally }
+import ./playing { card, drawn_at, handle, in_hand, news, open_sized, packing, tally, walk_home }
 import ./quests { Quest }
 import ./scrolling { middle, point_on_scenery, prepare, situation, whole_page }
 
@@ -58,6 +58,15 @@ test "the first pack can be solved by clicking and dragging" {
   grab_card(tab, :crown)
   release_at(tab, 150, -60)
   expect drawn_at(tab, :crown) == (0, 0) and news(tab) == "You pack the crown."
+}
+
+test "the first pack is won by the steps in README.md" {
+  tab = open_tab("/?pack=1")
+  for label in ["Blanket", "rolled", "Drop", "Bottle", "Turn"] { tab.click(label) }
+  click_at(tab, 350, 50)
+  tab.click("Crown")
+  click_at(tab, 50, 50)
+  expect walk_home(tab) == "Everything is home: 3 of 3 stars"
 }
 
 test "a drag shows the loads that it would cause, and a key can turn the piece on the way" {
